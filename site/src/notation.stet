@@ -4,6 +4,7 @@
 // number or load. A "<" before it means that it faces out, and a ">" after it that it faces in. A
 // track is written from its door to the turntable, so "<rL2 <r1 r2>" is a train that's ready.
 import ./card { Card, Livery, Load, Number }
+import ./game { Booking }
 import ./yard { Track, Yard }
 
 const letters = "rbgy"
@@ -29,4 +30,9 @@ pub fn yard_of(lines: [Str]) -> Yard {
   }
 
   made
+}
+
+// Reads bookings such as "3:<r1 5:bL2>", whose tracks are numbered from 1, as they are on the page.
+pub fn bookings_of(line: Str) -> List<Booking> {
+  line.words().list().map(word => Booking { track: Track(word[0] - '1'), card: card_of(word[2..]) })
 }

@@ -1,0 +1,155 @@
+// A game in progress: the yard, the wagons that are still to come, the clock and the score.
+import ./card { Card }
+import ./train { Train, is_ready }
+import ./yard { Move, Track, Yard, track_count }
+
+pub const batch_size = 4
+pub const points_per_early_turn = 15
+pub const points_per_spare_turn = 5
+
+pub type Turns = Int where 1 <= it <= 99
+
+// There are `interval` turns before each batch of arrivals, and `closing` turns after the last.
+pub data Pace { interval: Turns, closing: Turns }
+
+// A card that's on its way, and the track that it will be put on.
+pub data Booking { track: Track, card: Card }
+
+// What the player can do.
+pub type Action = transfer(Move) | call_early
+
+// What then happens by itself.
+pub type Event = departure(Track) | arrival(Booking)
+
+pub type Ending = cleared | jammed | closed
+pub type Objection = not_now | nothing_to_call | track_full(Track)
+
+pub type Game {
+  pub readonly yard: Yard,
+  pub readonly expected: List<Booking>,
+  pub readonly pace: Pace,
+  pub readonly turns_left: Size,
+  pub readonly departed: List<Train> = [],
+  pub readonly early_turns: Size = 0,
+  cards_dealt: Int,
+}
+  // Every card that was dealt is on its way, on a track or in a train that has left.
+  claim @expected.size + @yard.card_count() + @departed.sum(it => it.length()) == @cards_dealt
+
+pub fn Game.new(take start: Yard, take expected: List<Booking>, pace: Pace) -> Game {
+  turns_left = if expected.is_empty() { pace.closing } else { pace.interval }
+  cards_dealt = start.card_count() + expected.size
+  Game { yard: start, expected, pace, turns_left, cards_dealt }
+}
+
+// The cards that will come in together next, or that are left of the batch that's coming in now.
+pub fn Game.next_batch(self) -> [Booking] {
+  if @expected.is_empty() { return [] }
+  @expected[..(@expected.size - 1) % batch_size + 1]
+}
+
+// The tracks that would have no room if the next batch came in now.
+pub fn Game.blocked_tracks(self) -> List<Track> {
+  @next_batch().filter(booking => @yard.room(booking.track) == 0).map(booking => booking.track)
+}
+
+// What has to happen before the player can go on.
+pub fn Game.due(self) -> Event? {
+  // A train that's ready always leaves first, and no other train does.
+  claim (result is some(:departure(_))) == any cards in @yard.tracks { is_ready(cards) }
+  claim if result is some(:departure(track)) { is_ready(@yard.tracks[track]) }
+
+  // Cards arrive only when the turns have run out, in their order, and where there's room.
+  claim if result is some(:arrival(booking)) {
+    @turns_left == 0 and @expected.first() == booking and @yard.room(booking.track) > 0
+  }
+
+  if @yard.ready_track() is some(track) { return :departure(track) }
+  booking = try @expected.first()
+  if @turns_left > 0 or @yard.room(booking.track) == 0 { return none }
+  :arrival(booking)
+}
+
+pub fn Game.ending(self) -> Ending? {
+  if @due() is not none { return none }
+  if @expected.is_empty() and @yard.card_count() == 0 { return :cleared }
+  if every track in 0..track_count { @yard.room(track) == 0 } { return :jammed }
+  if @turns_left > 0 { return none }
+  if @expected.is_empty() { :closed } else { :jammed }
+}
+
+fn Game.is_players_turn(self) -> Bool { @due() is none and @ending() is none }
+
+// Says why the next batch can't be called early, or returns none if it can.
+pub fn Game.objection_to_calling(self) -> Objection? {
+  if not @is_players_turn() { return :not_now }
+  if @expected.is_empty() { return :nothing_to_call }
+  :track_full(try @blocked_tracks().first())
+}
+
+// Takes the player's action, and leaves what follows from it to `advance`.
+pub fn Game.act(edit self, action: Action) {
+  claim if fails { identical(self, old self) }
+  claim @expected == old @expected and @departed == old @departed
+
+  // A transfer takes one turn. Calling early gives up the rest, and each counts toward the bonus.
+  claim if succeeds {
+    old @turns_left > 0 and match action {
+      :transfer(_) => @turns_left == old @turns_left - 1 and @early_turns == old @early_turns
+      :call_early => @turns_left == 0 and @early_turns == old @early_turns + old @turns_left
+    }
+  }
+
+  match action {
+    :transfer(move) => {
+      if not @is_players_turn() { fail Objection.not_now }
+      @yard.transfer(move)
+      @turns_left -= 1
+    }
+    :call_early => {
+      if @objection_to_calling() is some(objection) { fail objection }
+      @early_turns += @turns_left
+      @turns_left = 0
+    }
+  }
+}
+
+// Makes the next thing happen that's due, and says what it was.
+pub fn Game.advance(edit self) -> Event? {
+  claim result == old @due()
+  claim if result is some(:departure(_)) {
+    @departed.size == old @departed.size + 1 and @expected == old @expected
+  }
+
+  event = try @due()
+  match event {
+    :departure(track) => @departed.push(@yard.dispatch(track))
+    :arrival(booking) => {
+      @yard.receive(booking.track, booking.card)
+      @expected.remove(0)
+      if @expected.size % batch_size == 0 {
+        @turns_left = if @expected.is_empty() { @pace.closing } else { @pace.interval }
+      }
+    }
+  }
+
+  event
+}
+
+// Takes an action, and lets all that follows from it happen.
+pub fn Game.play(edit self, action: Action) {
+  claim if succeeds { @due() is none } else { identical(self, old self) }
+
+  @act(action)
+  while @advance() is not none {}
+}
+
+pub fn Game.train_points(self) -> Int { @departed.sum(it => it.points()) }
+
+pub fn Game.early_points(self) -> Int { @early_turns * points_per_early_turn }
+
+pub fn Game.spare_points(self) -> Int {
+  if @ending() == :cleared { @turns_left * points_per_spare_turn } else { 0 }
+}
+
+pub fn Game.score(self) -> Int { @train_points() + @early_points() + @spare_points() }

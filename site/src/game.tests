@@ -1,0 +1,75 @@
+import ./notation { bookings_of, yard_of }
+
+fn game_of(tracks: [Str], expected: Str) -> Game {
+  Game(yard_of(tracks), bookings_of(expected), Pace { interval: 2, closing: 3 })
+}
+
+fn shunt(from: Track, to: Track, count: Int) -> Action { :transfer(Move { from, to, count }) }
+
+test "a batch arrives after its turns, and the last is followed by the closing turns" {
+  var game = game_of(["<r1"], "1:<b1 2:<b2 3:<b3 4:b4> 5:<g1 6:<g2 7:<g3 8:<g4")
+  game.play(shunt(0, 1, 1))
+  expect game.turns_left == 1 and game.yard == yard_of(["", "r1>"])
+  game.play(shunt(1, 2, 1))
+  expect game.turns_left == 2 and game.yard == yard_of(["<b1", "<b2", "<r1 <b3", "b4>"])
+  expect game.next_batch() == bookings_of("5:<g1 6:<g2 7:<g3 8:<g4")
+  game.play(:call_early)
+  expect game.turns_left == 3 and game.expected.is_empty()
+  expect game.play(:call_early) fails Objection.nothing_to_call
+}
+
+test "calling early earns a bonus for each turn that's given up" {
+  var game = game_of(["<r1"], "1:<b1 2:<b2 3:<b3 4:b4> 5:<g1 6:<g2 7:<g3 8:<g4")
+  game.play(:call_early)
+  expect game.score() == 30
+  game.play(shunt(0, 1, 1))
+  game.play(:call_early)
+  expect game.score() == 45
+}
+
+test "a train that's made on the last turn leaves in time to make room" {
+  var game = game_of(["<rL2 <r1", "<g1 <g2 <g3 r2> <b1"], "1:<y1")
+  game.play(shunt(1, 2, 1))
+  game.play(shunt(1, 0, 4))
+  expect game.departed.size == 1 and game.yard.tracks[0].size == 4 and game.ending() is none
+}
+
+test "an arrival can complete a train, and one train can follow another" {
+  var game = game_of(["<rL2 <r1"], "1:r2>")
+  game.play(:call_early)
+  expect game.ending() == :cleared
+  expect game.score() == 50 + 30 + 15
+
+  var double = game_of(["<rL2 <r1", "b2> b1> bL2> r2>"], "")
+  double.play(shunt(1, 0, 4))
+  expect double.departed.map(it => it.livery) == [:red, :blue]
+}
+
+test "a card that has no room jams the yard, and can't be called" {
+  var game = game_of(["<r1 <r1 <r1 <r2 <r2 <r2", "<b1"], "1:<g1")
+  expect game.play(:call_early) fails Objection.track_full(0)
+  game.play(shunt(1, 2, 1))
+  game.play(shunt(2, 1, 1))
+  expect game.ending() == :jammed
+  expect game.play(shunt(0, 3, 1)) fails Objection.not_now
+}
+
+test "a yard with no room at all is jammed" {
+  full = "<r1 <r1 <r1 <r2 <r2 <r2"
+  expect game_of([full; 8], "").ending() == :jammed
+}
+
+test "the shed closes when the last turns run out, unless the last one clears it" {
+  var game = game_of(["r2> r1> rL2>"], "")
+  game.play(shunt(0, 1, 1))
+  game.play(shunt(1, 0, 1))
+  var late = copy game
+  late.play(shunt(0, 1, 1))
+  expect late.ending() == :closed and late.score() == 0
+  game.play(shunt(0, 1, 3))
+  expect game.ending() == :cleared and game.score() == 60
+}
+
+test "an empty yard isn't cleared while cards are still to come" {
+  expect game_of([], "1:<r1").ending() is none
+}
