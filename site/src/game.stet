@@ -92,6 +92,10 @@ pub fn Game.act(edit self, action: Action) {
   claim if fails { identical(self, old self) }
   claim @expected == old @expected and @departed == old @departed
 
+  claim if succeeds and action is :transfer(move) {
+    yard.is_allowed(old @yard.tracks, move) and @yard.tracks == yard.shunted(old @yard.tracks, move)
+  }
+
   // A transfer takes one turn. Calling early gives up the rest, and each counts toward the bonus.
   claim if succeeds {
     old @turns_left > 0 and match action {
@@ -136,12 +140,19 @@ pub fn Game.advance(edit self) -> Event? {
   event
 }
 
+// Lets everything happen that's due.
+pub fn Game.settle(edit self) {
+  claim @due() is none
+
+  while @advance() is not none {}
+}
+
 // Takes an action, and lets all that follows from it happen.
 pub fn Game.play(edit self, action: Action) {
   claim if succeeds { @due() is none } else { identical(self, old self) }
 
   @act(action)
-  while @advance() is not none {}
+  @settle()
 }
 
 pub fn Game.train_points(self) -> Int { @departed.sum(it => it.points()) }

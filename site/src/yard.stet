@@ -32,15 +32,36 @@ pub fn Yard.refusal(self, move: Move) -> Refusal? {
   none
 }
 
+// The rule for which moves are allowed. The limits are written out, so that a slip in a constant
+// can't change them too.
+pub spec fn is_allowed(tracks: [[Card]], move: Move) -> Bool {
+  tracks.size == 8
+    and move.from != move.to
+    and 1 <= move.count <= min(4, tracks[move.from].size)
+    and tracks[move.to].size + move.count <= 6
+}
+
+// The tracks after a move that's allowed.
+pub spec fn shunted(tracks: [[Card]], move: Move) -> [[Card]] {
+  require is_allowed(tracks, move)
+
+  range_list(0, 8).map(track => track_after(tracks[track], track, tracks[move.from], move))
+}
+
+spec fn track_after(cards: [Card], track: Int, source: [Card], move: Move) -> [Card] {
+  require 0 <= move.count <= min(4, source.size)
+
+  staying = source.size - move.count
+  if track == move.from { return source[..staying] }
+  if track == move.to { cards + end_for_end(source[staying..]) } else { cards }
+}
+
 pub fn Yard.transfer(edit self, move: Move) {
   spec source = old @tracks[move.from]
   spec target = old @tracks[move.to]
 
-  // The limits are written out here, so that a slip in a constant can't change them too.
-  claim succeeds
-    == (move.from != move.to
-      and 1 <= move.count <= min(4, source.size)
-      and target.size + move.count <= 6)
+  claim succeeds == is_allowed(old @tracks, move)
+  claim if succeeds { @tracks == shunted(old @tracks, move) }
   claim if fails { identical(self, old self) }
 
   // The run leaves its track, and lands behind what was on the other.
