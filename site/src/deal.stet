@@ -6,9 +6,9 @@ import ./yard { Track, Yard, track_count }
 
 // Whatever isn't in a batch of arrivals is on the tracks from the start.
 pub table Shift | title: Str    | liveries: Int | batches: Int | pace: Pace {
-  branch        | "Branch line" | 2             | 3            | Pace { interval: 6, closing: 20 }
-  main          | "Main line"   | 3             | 4            | Pace { interval: 6, closing: 25 }
-  rush          | "Rush hour"   | 4             | 6            | Pace { interval: 6, closing: 30 }
+  branch        | "Branch line" | 2             | 3            | Pace { interval: 6, closing: 24 }
+  main          | "Main line"   | 3             | 5            | Pace { interval: 6, closing: 28 }
+  rush          | "Rush hour"   | 4             | 7            | Pace { interval: 5, closing: 40 }
 }
 
 pub const last_number = 99_999
