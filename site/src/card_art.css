@@ -1,0 +1,16 @@
+.face { fill: var(--cream); stroke: var(--ink); stroke-width: 2; }
+.nose, .van { fill: var(--livery); }
+.wheel { fill: var(--cream); stroke: var(--ink); stroke-width: 3.5; }
+.frame { stroke: var(--ink); stroke-width: 3; stroke-linecap: round; }
+
+text { fill: white; font-weight: 700; text-anchor: middle; }
+.numeral { font-size: 30px; }
+.suit { font-size: 20px; }
+.load { font-size: 18px; letter-spacing: -0.5px; }
+
+.locomotive .face { fill: var(--livery); }
+.locomotive .nose { fill: var(--ink); }
+.engine { fill: var(--cream); }
+.engine circle { stroke: var(--livery); stroke-width: 1.5; }
+.window { fill: var(--livery); }
+.headlamp { fill: #fff3b0; stroke: rgb(255 226 120 / 0.45); stroke-width: 8; paint-order: stroke; }

@@ -1,0 +1,20 @@
+// What the page calls things.
+import ./card { Card }
+import ./yard { Track }
+
+// People count tracks from 1.
+pub fn track_name(track: Track) -> Text { "track {track + 1}" }
+
+pub fn card_name(named: Card) -> Text {
+  facing = if named.facing == :outward { "out" } else { "in" }
+  match named.kind {
+    :locomotive(load) => "{named.livery.name} 1–{load} locomotive facing {facing}"
+    :wagon(number) => "{named.livery.name} {number} facing {facing}"
+  }
+}
+
+// What a screen reader says for a track.
+pub fn track_contents(track: Track, cards: [Card]) -> Text {
+  if cards.is_empty() { return "Track {track + 1}: empty" }
+  "Track {track + 1}, from the door: {cards.map(it => card_name(it)).join(", ")}"
+}
