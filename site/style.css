@@ -5,6 +5,8 @@
 :root {
   --font-heading: "Iowan Old Style", "Palatino Linotype", Palatino, Georgia, "Liberation Serif", serif;
   --night: #16241f;
+  --panel: #0f1815;
+  --line: #2b3b34;
   --ink: #14110f;
   --cream: #f7eeda;
   --brass: #e6b655;
@@ -19,5 +21,24 @@ body { background: var(--night); }
 .livery-green { --livery: #1f7d4d; --bright: #78d9a2; }
 .livery-gold { --livery: #b57a00; --bright: #ffc95c; }
 
-.game { height: 100dvh; display: grid; overflow: hidden; background: var(--night); }
-.stage { min-height: 0; min-width: 0; }
+.game {
+  display: grid;
+  grid-template: "stage masthead" auto "stage panel" minmax(0, 1fr) "guidance panel" auto / minmax(0, 1fr) 18.5rem;
+  height: 100dvh;
+  overflow: hidden;
+  background: var(--night);
+  color: var(--cream);
+}
+
+/* The board's rails run on past its box, so everything else is lifted above them. */
+.stage { grid-area: stage; min-height: 0; padding: 0.5rem 0.25rem 0; }
+.game > :not(.stage, dialog) { z-index: 1; }
+.game > .guidance { grid-area: guidance; margin: 0 0.75rem 0.75rem; }
+
+.masthead, .panel { padding: 1rem 1.1rem; border-left: 1px solid var(--line); background: var(--panel); }
+.masthead { grid-area: masthead; padding-bottom: 0; }
+.masthead h1 { margin: 0; color: var(--brass); font-size: 1.7rem; line-height: 1.1; }
+.panel { grid-area: panel; display: flex; flex-direction: column; gap: 1rem; overflow-y: auto; }
+
+.tools { display: flex; gap: 0.5rem; }
+.tools button { flex: 1; }

@@ -1,8 +1,20 @@
+import icons { Icon }
 import ./board { Board }
-import ./deal
+import ./guidance { Guidance }
+import ./session
 
 view Page() {
   <main class="game dark">
-    <div class="stage"><Board shown={deal.deal(:rush, 1)}/></div>
+    <header class="masthead"><h1>"Turntable Patience"</h1></header>
+    <div class="stage"><Board shown={session.current}/></div>
+    <Guidance/>
+    <aside class="panel">
+      <div class="tools">
+        <button disabled={session.story.actions.is_empty()} on.click={session.undo()}>
+          <Icon name={icons.undo_2}/>
+          "Undo"
+        </button>
+      </div>
+    </aside>
   </main>
 }

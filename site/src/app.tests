@@ -1,8 +1,75 @@
-import test_tabs { css, open_tab }
+import test_tabs { css }
+import ./driver { advice, card, drawn, on_track, open_game, shunt, track }
 
 with test_tabs
 
-test "the page draws the cards of a deal on eight tracks" {
-  tab = open_tab("/")
-  expect tab.count(css(".stall")) == 8 and tab.count(css(".stall .piece")) == 20
+test "the page opens on the first deal of the branch line" {
+  tab = open_game()
+  expect List.filled_by(8, i => on_track(tab, i + 1))
+    == ["<r1 b2>", "<b3 <r2", "<b4 <rL4", "<b2 b3>", "r2>", "r3>", "rL3>", "<rL2"]
+  expect tab.name_of(css("#track-3"))
+    == "Track 3, from the door: blue 4 facing out, red 1–4 locomotive facing out"
+}
+
+test "a run lands as its preview showed, and Undo takes it back" {
+  tab = open_game()
+  expect tab.is_disabled("Undo")
+  tab.click(card(1, 1))
+  expect drawn(tab, "#track-1 .held") == "<r1 b2>"
+  expect advice(tab) == "2 cards from track 1. Now choose another track."
+  tab.hover(track(5))
+  expect drawn(tab, "#track-5 .preview") == "<b2 r1>"
+  tab.click(track(5))
+  expect on_track(tab, 1) == "" and on_track(tab, 5) == "r2> <b2 r1>"
+  expect tab.count(css(".held, .preview")) == 0
+  tab.click("Undo")
+  expect on_track(tab, 1) == "<r1 b2>" and on_track(tab, 5) == "r2>"
+}
+
+test "a card can be put down again, or swapped for another on its track" {
+  tab = open_game()
+  tab.click(card(1, 1))
+  tab.click(card(1, 2))
+  expect drawn(tab, "#track-1 .held") == "b2>"
+  tab.click(card(1, 2))
+  expect tab.count(css(".held")) == 0
+  tab.click(card(1, 2))
+  tab.click(css(".pivot"))
+  expect tab.count(css(".held")) == 0 and tab.is_disabled("Undo")
+}
+
+test "the page says why a move can't be made, and moves nothing" {
+  tab = open_game()
+  shunt(tab, 1, 5, 2)
+  shunt(tab, 2, 5, 2)
+  tab.click(card(5, 1))
+  expect advice(tab) == "The turntable holds only four cards, so that one is out of reach."
+  tab.click(track(1))
+  expect advice(tab) == "There's nothing on that track to move."
+
+  tab.click(card(3, 1))
+  tab.hover(track(5))
+  expect tab.count(css("#track-5.lacks-room")) == 1 and tab.count(css(".preview")) == 0
+  tab.click(track(5))
+  expect advice(tab) == "There's no room. A track holds only six cards."
+  expect on_track(tab, 5) == "r2> <b2 r1> r2> b3>" and drawn(tab, "#track-3 .held") == "<b4 <rL4"
+}
+
+test "a train leaves as soon as it's complete" {
+  tab = open_game()
+  shunt(tab, 1, 4, 1)
+  shunt(tab, 1, 8, 1)
+  expect on_track(tab, 8) == "<rL2 r1>"
+  shunt(tab, 5, 8, 1)
+  expect on_track(tab, 8) == ""
+}
+
+test "Enter on a track picks up one card more each time, and on another track delivers them" {
+  tab = open_game()
+  tab.press_in(css("#track-2"), "enter")
+  tab.press("enter")
+  tab.focus(css("#track-6"))
+  expect drawn(tab, "#track-6 .preview") == "r2> b3>"
+  tab.press("enter")
+  expect on_track(tab, 6) == "r3> r2> b3>"
 }

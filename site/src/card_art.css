@@ -1,4 +1,4 @@
-.face { fill: var(--cream); stroke: var(--ink); stroke-width: 2; }
+.face { fill: var(--cream); stroke: var(--edge, var(--ink)); stroke-width: var(--edge-width, 2); }
 .nose, .van { fill: var(--livery); }
 .wheel { fill: var(--cream); stroke: var(--ink); stroke-width: 3.5; }
 .frame { stroke: var(--ink); stroke-width: 3; stroke-linecap: round; }

@@ -52,5 +52,7 @@ pub fn arc(from: F64, to: F64, radius: F64) -> Text {
   "M {at(from, radius)} A {radius} {radius} 0 {if to - from > 180.0 { 1 } else { 0 }} 1 {at(to, radius)}"
 }
 
-// An SVG path round a slice of the floor.
-pub fn slice(from: F64, to: F64, radius: F64) -> Text { "{arc(from, to, radius)} L 0 0 Z" }
+// An SVG path round the part of the floor that's between two bearings and two distances.
+pub fn band(from: F64, to: F64, near: F64, far: F64) -> Text {
+  "{arc(from, to, far)} L {at(to, near)} L {at(from, near)} Z"
+}

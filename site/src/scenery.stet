@@ -1,6 +1,6 @@
 // The parts of the picture that aren't cards: the grounds, the shed, the rails and the turntable.
 import ./plan {
-  Spot, arc, arrival_bearing, bearing_of, pit_radius, slice, track_spread, wall_radius,
+  Spot, arc, arrival_bearing, band, bearing_of, pit_radius, track_spread, wall_radius,
 }
 import ./yard { track_count }
 
@@ -29,7 +29,7 @@ pub view Grounds() {
   </defs>
   for i, (x, y, size) in trees key i { <Tree x={x} y={y} size={size}/> }
   <CoalStage/>
-  <path class="floor" d={slice(-shed_edge, shed_edge, wall_radius)}/>
+  <path class="floor" d={band(-shed_edge, shed_edge, 0.0, wall_radius)}/>
   <circle class="apron" r={pit_radius + 16.0}/>
   for gap in 1..track_count { <Pillar bearing={bearing_of(gap) - track_spread / 2.0}/> }
   <path class="wall" d={arc(-shed_edge, shed_edge, wall_radius + 10.0)}/>

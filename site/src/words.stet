@@ -1,6 +1,6 @@
 // What the page calls things.
 import ./card { Card }
-import ./yard { Track }
+import ./yard { Refusal, Track }
 
 // People count tracks from 1.
 pub fn track_name(track: Track) -> Text { "track {track + 1}" }
@@ -17,4 +17,13 @@ pub fn card_name(named: Card) -> Text {
 pub fn track_contents(track: Track, cards: [Card]) -> Text {
   if cards.is_empty() { return "Track {track + 1}: empty" }
   "Track {track + 1}, from the door: {cards.map(it => card_name(it)).join(", ")}"
+}
+
+pub fn refusal(reason: Refusal) -> Text {
+  match reason {
+    :same_track => "Choose a different track."
+    :too_few_cards => "There's nothing on that track to move."
+    :table_too_short => "The turntable holds only four cards, so that one is out of reach."
+    :no_room => "There's no room. A track holds only six cards."
+  }
 }

@@ -1,0 +1,45 @@
+// Helpers with which the page tests play, and read the board back.
+import test_tabs { BrowserTab, css, open_blank_tab }
+
+// A tab in which nothing is animated.
+pub fn open_game(address: Str = "/") -> BrowserTab {
+  tab = open_blank_tab()
+  tab.set_reduced_motion(true)
+  tab.visit(address)
+  tab
+}
+
+pub fn track(number: Int) -> Text { css("#track-{number} .plate") }
+
+// Places are numbered from 1, at the door.
+pub fn card(number: Int, place: Int) -> Text {
+  css("#track-{number} .standing[data-place='{place}']")
+}
+
+pub fn shunt(tab: BrowserTab, from: Int, to: Int, count: Int) {
+  tab.click(card(from, tab.count(css("#track-{from} .standing")) - count + 1))
+  tab.click(track(to))
+}
+
+pub fn advice(tab: BrowserTab) -> Text { tab.texts(css(".guidance")).join("") }
+
+// The cards that are drawn, as notation.stet writes them. This goes by the drawings themselves: the
+// color, the printed number, and the way that the card is turned.
+pub fn drawn(tab: BrowserTab, selector: Str) -> Text {
+  var words = List<Text>()
+  for i, printed in tab.texts(css("{selector} :is(.numeral, .load)")) {
+    piece = ":nth-child({i + 1} of {selector})"
+    classes = tab.attribute(css(piece), "class") else ""
+    letter = [("red", "r"), ("blue", "b"), ("green", "g"), ("gold", "y")].first_where(
+      it => classes.contains("livery-{it.0}")
+    )?.1 else "?"
+    name =
+      "{letter}{if classes.contains("locomotive") { "L" } else { "" }}{printed[printed.size - 1..]}"
+    is_outward = tab.attribute(css("{piece} > g"), "transform") == "rotate(0)"
+    words.push(if is_outward { "<{name}" } else { "{name}>" })
+  }
+
+  words.join(" ")
+}
+
+pub fn on_track(tab: BrowserTab, number: Int) -> Text { drawn(tab, "#track-{number} .standing") }

@@ -1,0 +1,16 @@
+// The line under the board, which says what to do next.
+import ./session
+import ./words
+
+pub view Guidance() {
+  <p class="guidance" class.complaint={session.complaint is not none} role="status">{advice()}</p>
+}
+
+fn advice() -> Text {
+  if session.complaint is some(complaint) { return complaint }
+  if session.held is some(run) {
+    return "{run.count.with_noun("card", "cards")} from {words.track_name(run.track)}. Now choose another track."
+  }
+
+  "Pick a card. It moves with all those between it and the turntable."
+}
