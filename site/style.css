@@ -9,6 +9,7 @@
   --line: #2b3b34;
   --ink: #14110f;
   --cream: #f7eeda;
+  --faded: #a5b3a6;
   --brass: #e6b655;
   --go: #7fe3a4;
   --stop: #ff7a68;
@@ -40,5 +41,6 @@ body { background: var(--night); }
 .masthead h1 { margin: 0; color: var(--brass); font-size: 1.7rem; line-height: 1.1; }
 .panel { grid-area: panel; display: flex; flex-direction: column; gap: 1rem; overflow-y: auto; }
 
-.tools { display: flex; gap: 0.5rem; }
-.tools button { flex: 1; }
+.tools { display: flex; flex-wrap: wrap; gap: 0.5rem; }
+.tools button { flex: 1; min-height: 2.6rem; }
+.tools .call { flex-basis: 100%; }

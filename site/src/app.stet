@@ -1,6 +1,7 @@
 import icons { Icon }
 import ./board { Board }
 import ./guidance { Guidance }
+import ./panel { CallButton, Departures, Score, Timetable }
 import ./session
 
 view Page() {
@@ -9,12 +10,16 @@ view Page() {
     <div class="stage"><Board shown={session.current}/></div>
     <Guidance/>
     <aside class="panel">
+      <Timetable shown={session.current}/>
       <div class="tools">
+        <CallButton/>
         <button disabled={session.story.actions.is_empty()} on.click={session.undo()}>
           <Icon name={icons.undo_2}/>
           "Undo"
         </button>
       </div>
+      <Departures shown={session.current}/>
+      <Score shown={session.current}/>
     </aside>
   </main>
 }

@@ -1,4 +1,5 @@
 // The roundhouse, with the cards on its tracks.
+import ./arrivals { ArrivalLine }
 import ./game { Game }
 import ./scenery { Grounds, Turntable }
 import ./screen
@@ -17,7 +18,11 @@ pub view Board(shown: Game) {
     <g transform="rotate({screen.tilt})">
       <Grounds/>
       <Turntable heading={0.0}/>
-      for track in 0..track_count { <Stall track={track} cards={shown.yard.tracks[track]}/> }
+      <ArrivalLine batch={shown.next_batch()}/>
+      for track in 0..track_count {
+        booked = shown.next_batch().first_where(it => it.track == track)?.card
+        <Stall track={track} cards={shown.yard.tracks[track]} booked={booked}/>
+      }
     </g>
   </svg>
 }

@@ -7,7 +7,7 @@ import ./screen { Level }
 const outline = "M -32 29 V -19 Q -32 -22 -29 -24 L -3 -37 Q 0 -38.5 3 -37 L 29 -24 Q 32 -22 32 -19 V 29 Q 32 34 27 34 H -27 Q -32 34 -32 29 Z"
 const nose = "M -32 -16 V -19 Q -32 -22 -29 -24 L -3 -37 Q 0 -38.5 3 -37 L 29 -24 Q 32 -22 32 -19 V -16 L 0 -29 Z"
 
-pub view CardArt(shown: Card, spot: Spot, ...g) {
+pub view CardArt(shown: Card, spot: Spot, size: F64 = 1.0, ...g) {
   live half_turn = if shown.facing == :outward { 0.0 } else { 180.0 }
   live heading = spot.bearing + @half_turn
   live faces_left = ((@heading + screen.tilt) * pi / 180.0).sin() < 0.0
@@ -15,7 +15,7 @@ pub view CardArt(shown: Card, spot: Spot, ...g) {
   <g
     class="piece livery-{shown.livery.name}"
     class.locomotive={shown.kind is :locomotive(_)}
-    transform={spot.transform()}
+    transform="{spot.transform()} scale({size})"
     ...
   >
     <g transform="rotate({@half_turn})">

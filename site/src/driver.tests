@@ -43,3 +43,5 @@ pub fn drawn(tab: BrowserTab, selector: Str) -> Text {
 }
 
 pub fn on_track(tab: BrowserTab, number: Int) -> Text { drawn(tab, "#track-{number} .standing") }
+
+pub fn score(tab: BrowserTab) -> Text { tab.texts(css(".score b")).join("") }

@@ -12,5 +12,7 @@ fn advice() -> Text {
     return "{run.count.with_noun("card", "cards")} from {words.track_name(run.track)}. Now choose another track."
   }
 
+  blocked = session.current.blocked_tracks()
+  if not blocked.is_empty() { return words.jam_warning(blocked) }
   "Pick a card. It moves with all those between it and the turntable."
 }

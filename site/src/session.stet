@@ -71,6 +71,14 @@ fn transfer(move: Move) {
   }
 }
 
+pub fn call_early() {
+  if @current.objection_to_calling() is some(objection) {
+    @complaint = words.objection(objection)
+  } else {
+    perform(:call_early)
+  }
+}
+
 fn perform(action: Action) {
   var trial = copy @current
   trial.play(action) catch _ { return }

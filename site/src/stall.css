@@ -9,7 +9,6 @@
 .plate circle { fill: var(--ink); stroke: var(--brass); stroke-width: 3; }
 .plate text { fill: var(--cream); font-size: 26px; font-weight: 700; text-anchor: middle; }
 
-.standing { filter: drop-shadow(0 0 4px rgb(0 0 0 / 0.6)); }
 .preview { opacity: 0.62; pointer-events: none; }
 
 @media (hover: hover) {

@@ -1,4 +1,5 @@
 // One track and its share of the floor, which is what the player clicks on.
+import ./arrivals { Booked }
 import ./card { Card, end_for_end }
 import ./card_art { CardArt }
 import ./plan { Spot, bearing_of, berth, pit_radius, track_spread, wall_radius }
@@ -7,7 +8,7 @@ import ./session { Run }
 import ./words
 import ./yard { Track, table_capacity, track_capacity }
 
-pub view Stall(track: Track, cards: [Card]) {
+pub view Stall(track: Track, cards: [Card], booked: Card?) {
   live held_count = if session.held is some(run) and run.track == track { run.count } else { 0 }
   live lacks_room =
     session.held is some(run) and run.track != track and cards.size + run.count > track_capacity
@@ -49,6 +50,9 @@ pub view Stall(track: Track, cards: [Card]) {
     }
     for i, landed in @landing key i {
       <CardArt shown={landed} spot={berth(track, cards.size + i)} class="preview"/>
+    }
+    if booked is some(coming) {
+      <Booked shown={coming} track={track} place={cards.size + @landing.size}/>
     }
   </g>
 }

@@ -1,5 +1,6 @@
 // What the page calls things.
 import ./card { Card }
+import ./game { Booking, Objection }
 import ./yard { Refusal, Track }
 
 // People count tracks from 1.
@@ -26,4 +27,21 @@ pub fn refusal(reason: Refusal) -> Text {
     :table_too_short => "The turntable holds only four cards, so that one is out of reach."
     :no_room => "There's no room. A track holds only six cards."
   }
+}
+
+pub fn batch_contents(batch: [Booking]) -> Text {
+  if batch.is_empty() { return "No more arrivals" }
+  "Next arrivals: {batch.map(it => "{card_name(it.card)} for {track_name(it.track)}").join(", ")}"
+}
+
+pub fn objection(reason: Objection) -> Text {
+  match reason {
+    :not_now => "This game is over."
+    :nothing_to_call => "Every card has arrived."
+    :track_full(track) => "Make room on {track_name(track)} before you call the next arrivals."
+  }
+}
+
+pub fn jam_warning(full: [Track]) -> Text {
+  "There's no room for the next arrival on {full.map(it => track_name(it)).join(" or ")}. Make some, or the yard will jam."
 }

@@ -1,0 +1,75 @@
+import test_tabs { BrowserTab, css }
+import ./driver { advice, card, drawn, on_track, open_game, score, shunt }
+
+with test_tabs
+
+fn clock(tab: BrowserTab) -> List<Text> { tab.texts(css(".timetable :is(h2, p)")) }
+
+test "the cards that are shown as due arrive after six turns" {
+  tab = open_game()
+  expect clock(tab) == ["Next arrivals in", "6 turns", "12 cards still to come"]
+  expect tab.texts(css(".tag")) == ["1", "3", "5", "8"]
+  expect [1, 2, 3, 5, 8].map(n => drawn(tab, "#track-{n} .due"))
+    == ["b1>", "", "<r4", "<bL2", "r1>"]
+
+  for _ in 0..2 {
+    shunt(tab, 6, 7, 1)
+    shunt(tab, 7, 6, 1)
+  }
+
+  shunt(tab, 6, 7, 1)
+  expect clock(tab)[1] == "1 turn" and tab.count(css(".pips .lit")) == 1
+  expect on_track(tab, 1) == "<r1 b2>"
+
+  shunt(tab, 7, 6, 1)
+  expect [1, 3, 5, 8].map(n => on_track(tab, n))
+    == ["<r1 b2> b1>", "<b4 <rL4 <r4", "r2> <bL2", "<rL2 r1>"]
+  expect clock(tab) == ["Next arrivals in", "6 turns", "8 cards still to come"]
+  expect tab.texts(css(".tag")) == ["2", "3", "6", "8"] and score(tab) == "0"
+}
+
+test "calling early pays what the button says, until there's nothing to call" {
+  tab = open_game()
+  shunt(tab, 6, 7, 1)
+  expect tab.texts(css(".call b")) == ["+75"]
+  tab.click("Call early")
+  expect score(tab) == "75" and on_track(tab, 8) == "<rL2 r1>"
+  tab.click("Call early")
+  tab.click("Call early")
+  expect score(tab) == "255" and tab.is_disabled("Call early")
+  expect clock(tab) == ["Shed closes in", "24 turns", "Every card has arrived."]
+  tab.click("Undo")
+  expect score(tab) == "165" and clock(tab)[2] == "4 cards still to come"
+}
+
+test "a double click calls one batch, and puts down what was held" {
+  tab = open_game()
+  tab.click(card(1, 2))
+  tab.double_click("Call early")
+  expect clock(tab)[2] == "8 cards still to come" and tab.count(css(".held")) == 0
+}
+
+test "a full track that has a booking is marked, and stops an early call" {
+  tab = open_game()
+  shunt(tab, 2, 3, 2)
+  expect tab.count(css(".blocked")) == 0
+  shunt(tab, 4, 3, 2)
+  expect tab.count(css("#track-3 .blocked")) == 1
+  expect advice(tab)
+    == "There's no room for the next arrival on track 3. Make some, or the yard will jam."
+  tab.click("Call early")
+  expect advice(tab) == "Make room on track 3 before you call the next arrivals."
+  expect score(tab) == "0"
+}
+
+test "the departure board shows which train left, and what it earned" {
+  tab = open_game()
+  expect tab.texts(css(".departures b")) == ["♥ 1–2", "♥ 1–3", "♥ 1–4", "♠ 1–2", "♠ 1–3", "♠ 1–4"]
+  shunt(tab, 1, 4, 1)
+  shunt(tab, 1, 8, 1)
+  shunt(tab, 5, 8, 1)
+
+  // Two wagons are 40, and one of them faced forward.
+  expect tab.texts(css(".departures .gone :is(b, small)")) == ["♥ 1–2", "+50"]
+  expect tab.texts(css(".departures h2 span")) == ["1 of 6"] and score(tab) == "50"
+}
