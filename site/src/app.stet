@@ -7,10 +7,10 @@ import ./session
 view Page() {
   <main class="game dark">
     <header class="masthead"><h1>"Turntable Patience"</h1></header>
-    <div class="stage"><Board shown={session.current}/></div>
+    <div class="stage"><Board shown={session.shown}/></div>
     <Guidance/>
     <aside class="panel">
-      <Timetable shown={session.current}/>
+      <Timetable shown={session.shown}/>
       <div class="tools">
         <CallButton/>
         <button disabled={session.story.actions.is_empty()} on.click={session.undo()}>
@@ -18,8 +18,8 @@ view Page() {
           "Undo"
         </button>
       </div>
-      <Departures shown={session.current}/>
-      <Score shown={session.current}/>
+      <Departures shown={session.shown}/>
+      <Score shown={session.shown}/>
     </aside>
   </main>
 }

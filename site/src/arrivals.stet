@@ -1,7 +1,7 @@
 // The next batch of cards, both where it waits and where it will land.
 import ./card { Card }
 import ./card_art { CardArt }
-import ./game { Booking }
+import ./game { Booking, batch_size }
 import ./plan { berth, queue }
 import ./screen { Level }
 import ./words
@@ -11,7 +11,7 @@ import ./yard { Track, track_capacity }
 pub view ArrivalLine(batch: [Booking]) {
   <g id="arrivals" role="img" aria-label={words.batch_contents(batch)}>
     for place, booking in batch key place {
-      spot = queue(place)
+      spot = queue(batch_size - batch.size + place)
       <g class="tag" transform="{spot.transform()} translate(-56 0)">
         <path d="M 0 0 H 30"/>
         <circle r="17"/>

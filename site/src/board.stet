@@ -1,13 +1,19 @@
 // The roundhouse, with the cards on its tracks.
 import ./arrivals { ArrivalLine }
 import ./game { Game }
+import ./playback
 import ./scenery { Grounds, Turntable }
 import ./screen
 import ./session
 import ./stall { Stall }
+import ./traffic { Traffic }
 import ./yard { track_count }
 
 pub view Board(shown: Game) {
+  // A card that has begun to come in is drawn as traffic.
+  live is_arriving = playback.scene?.motion is some(:arrival(_))
+  live waiting = shown.next_batch()[if @is_arriving { 1 } else { 0 }..].list()
+
   <svg
     id="board"
     viewBox={screen.view_box}
@@ -17,12 +23,14 @@ pub view Board(shown: Game) {
   >
     <g transform="rotate({screen.tilt})">
       <Grounds/>
-      <Turntable heading={0.0}/>
-      <ArrivalLine batch={shown.next_batch()}/>
+      <Turntable heading={playback.bridge}/>
+      <ArrivalLine batch={@waiting}/>
       for track in 0..track_count {
-        booked = shown.next_batch().first_where(it => it.track == track)?.card
-        <Stall track={track} cards={shown.yard.tracks[track]} booked={booked}/>
+        cards = playback.scene.map(it => it.standing(track)) else shown.yard.tracks[track]
+        booked = @waiting.first_where(it => it.track == track)?.card
+        <Stall track={track} cards={cards} booked={booked}/>
       }
+      if playback.scene is some(scene) { <Traffic scene={scene}/> }
     </g>
   </svg>
 }

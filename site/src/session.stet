@@ -1,5 +1,7 @@
 // The game that's being played, and the cards that the player has in hand.
 import ./game { Action }
+import ./motion
+import ./playback
 import ./playthrough { Playthrough }
 import ./words
 import ./yard { Move, Track, table_capacity }
@@ -9,6 +11,9 @@ pub data Run { track: Track, count: Int }
 
 pub var story = Playthrough { setup: :shift(:branch, 1) }
 pub live current = @story.replay() else panic("only allowed actions are recorded")
+
+// The game as it's drawn, which is behind `current` while scenes are playing.
+pub live shown = playback.scene?.before else @current
 
 pub var held: Run? = none
 
@@ -35,6 +40,7 @@ pub fn let_go() {
 }
 
 pub fn pick_up(run: Run) {
+  playback.skip()
   let_go()
   if @current.ending() is not none { return }
   if run.count > table_capacity {
@@ -47,9 +53,17 @@ pub fn pick_up(run: Run) {
 }
 
 // Choosing a card picks it up with all those in its way, or puts them down again.
-pub fn choose_card(run: Run) {
-  if move_to(run.track) is some(move) { return transfer(move) }
+pub fn choose_card(track: Track, place: Int) {
+  if move_to(track) is some(move) { return transfer(move) }
+  run = run_from(track, place) else return playback.skip()
   if @held == run { let_go() } else { pick_up(run) }
+}
+
+// The run that starts with a card that's drawn, unless the scenes still to play will take it away.
+fn run_from(track: Track, place: Int) -> Run? {
+  cards = @current.yard.tracks[track]
+  if try cards.get(place) != try @shown.yard.tracks[track].get(place) { return none }
+  Run { track, count: cards.size - place }
 }
 
 // Choosing a track again and again picks up one card more each time, and then puts them all down.
@@ -80,13 +94,14 @@ pub fn call_early() {
 }
 
 fn perform(action: Action) {
-  var trial = copy @current
-  trial.play(action) catch _ { return }
+  scenes = motion.scenes_of(@current, action) catch _ { return }
   let_go()
   @story.actions.push(action)
+  playback.play(scenes)
 }
 
 pub fn undo() {
+  playback.skip()
   let_go()
   @story.actions.pop()
 }

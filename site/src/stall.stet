@@ -4,7 +4,7 @@ import ./card { Card, end_for_end }
 import ./card_art { CardArt }
 import ./plan { Spot, bearing_of, berth, pit_radius, track_spread, wall_radius }
 import ./screen { Level }
-import ./session { Run }
+import ./session
 import ./words
 import ./yard { Track, table_capacity, track_capacity }
 
@@ -34,17 +34,17 @@ pub view Stall(track: Track, cards: [Card], booked: Card?) {
   >
     <Bay track={track} taken={cards.size}/>
     for place, standing in cards key place {
-      run = Run { track, count: cards.size - place }
+      count = cards.size - place
       <CardArt
         shown={standing}
         spot={berth(track, place)}
         class="standing"
         data-place={place + 1}
-        class.in-reach={run.count <= table_capacity and (session.held is none or @held_count > 0)}
-        class.held={run.count <= @held_count}
+        class.in-reach={count <= table_capacity and (session.held is none or @held_count > 0)}
+        class.held={count <= @held_count}
         on.click={
           event.stop_propagation()
-          session.choose_card(run)
+          session.choose_card(track, place)
         }
       />
     }
