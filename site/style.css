@@ -42,5 +42,5 @@ body { background: var(--night); }
 .panel { grid-area: panel; display: flex; flex-direction: column; gap: 1rem; overflow-y: auto; }
 
 .tools { display: flex; flex-wrap: wrap; gap: 0.5rem; }
-.tools button { flex: 1; min-height: 2.6rem; }
+.tools button { flex: auto; min-height: 2.6rem; }
 .tools .call { flex-basis: 100%; }

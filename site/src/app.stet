@@ -1,7 +1,7 @@
 import icons { Icon }
 import ./board { Board }
 import ./guidance { Guidance }
-import ./panel { CallButton, Departures, Score, Timetable }
+import ./panel { CallButton, Departures, HintButton, Score, Timetable }
 import ./session
 
 view Page() {
@@ -13,6 +13,7 @@ view Page() {
       <Timetable shown={session.shown}/>
       <div class="tools">
         <CallButton/>
+        <HintButton/>
         <button disabled={session.story.actions.is_empty()} on.click={session.undo()}>
           <Icon name={icons.undo_2}/>
           "Undo"

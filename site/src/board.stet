@@ -2,6 +2,7 @@
 import ./arrivals { ArrivalLine }
 import ./game { Game }
 import ./playback
+import ./route { Route }
 import ./scenery { Grounds, Turntable }
 import ./screen
 import ./session
@@ -30,6 +31,7 @@ pub view Board(shown: Game) {
         booked = @waiting.first_where(it => it.track == track)?.card
         <Stall track={track} cards={cards} booked={booked}/>
       }
+      if session.suggested is some(move) { <Route move={move} shed={shown.yard}/> }
       if playback.scene is some(scene) { <Traffic scene={scene}/> }
     </g>
   </svg>

@@ -3,11 +3,14 @@ import ./session
 import ./words
 
 pub view Guidance() {
-  <p class="guidance" class.complaint={session.complaint is not none} role="status">{advice()}</p>
+  <p class="guidance" class.complaint={session.complaint is not none} role="status">
+    {next_step()}
+  </p>
 }
 
-fn advice() -> Text {
+fn next_step() -> Text {
   if session.complaint is some(complaint) { return complaint }
+  if session.shown_hint is some(hint) { return words.hint_steps(hint) }
   if session.held is some(run) {
     return "{run.count.with_noun("card", "cards")} from {words.track_name(run.track)}. Now choose another track."
   }

@@ -46,6 +46,24 @@ pub view CallButton() {
   </button>
 }
 
+pub view HintButton() {
+  <button
+    class="hint"
+    class.lit={session.hint is not none}
+    aria-label="Hint"
+    aria-pressed={session.shown_hint is not none}
+    disabled={session.hint is none}
+    on.click={session.toggle_hint()}
+  >
+    <Icon name={icons.lightbulb}/>
+    if session.hint is some(hint) {
+      "Hint: {hint.moves.size.with_noun("move", "moves")}"
+    } else {
+      "No hint"
+    }
+  </button>
+}
+
 pub view Departures(shown: Game) {
   live services = roster(shown)
 

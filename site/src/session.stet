@@ -3,6 +3,7 @@ import ./game { Action }
 import ./motion
 import ./playback
 import ./playthrough { Playthrough }
+import ./search
 import ./words
 import ./yard { Move, Track, table_capacity }
 
@@ -22,6 +23,15 @@ pub var aim: Track? = none
 
 // Why the player's last try didn't work.
 pub var complaint: Text? = none
+
+// This follows from the game, so it can never be left over from an earlier position.
+pub live hint = search.find_hint(@current)
+
+var is_hint_wanted = false
+pub live shown_hint = if @is_hint_wanted { @hint } else { none }
+
+// The move that the board points out, once everything has come to rest.
+pub live suggested = if playback.scene is none { @shown_hint.map(it => it.moves[0]) } else { none }
 
 // The move that letting go now would try.
 pub live aimed_move = move_to(@aim)
@@ -96,6 +106,11 @@ pub fn call_early() {
 fn perform(action: Action) {
   scenes = motion.scenes_of(@current, action) catch _ { return }
   let_go()
+
+  // A hint stays up for as long as the player follows it.
+  @is_hint_wanted = @shown_hint is some(followed)
+    and followed.moves.size > 1
+    and action == :transfer(followed.moves[0])
   @story.actions.push(action)
   playback.play(scenes)
 }
@@ -103,5 +118,12 @@ fn perform(action: Action) {
 pub fn undo() {
   playback.skip()
   let_go()
+  @is_hint_wanted = false
   @story.actions.pop()
+}
+
+pub fn toggle_hint() {
+  playback.skip()
+  let_go()
+  @is_hint_wanted = @shown_hint is none and @hint is not none
 }

@@ -10,6 +10,12 @@ import ./yard { Track, table_capacity, track_capacity }
 
 pub view Stall(track: Track, cards: [Card], booked: Card?) {
   live held_count = if session.held is some(run) and run.track == track { run.count } else { 0 }
+  live suggested_count = if session.suggested is some(move) and move.from == track {
+    move.count
+  } else {
+    0
+  }
+
   live lacks_room =
     session.held is some(run) and run.track != track and cards.size + run.count > track_capacity
   live landing = landing_on(track)
@@ -41,6 +47,7 @@ pub view Stall(track: Track, cards: [Card], booked: Card?) {
         class="standing"
         data-place={place + 1}
         class.in-reach={count <= table_capacity and (session.held is none or @held_count > 0)}
+        class.suggested={count <= @suggested_count}
         class.held={count <= @held_count}
         on.click={
           event.stop_propagation()

@@ -1,7 +1,9 @@
 // What the page calls things.
 import ./card { Card }
 import ./game { Booking, Objection }
-import ./yard { Refusal, Track }
+import ./hint { Hint }
+import ./train { Train }
+import ./yard { Move, Refusal, Track }
 
 // People count tracks from 1.
 pub fn track_name(track: Track) -> Text { "track {track + 1}" }
@@ -44,4 +46,14 @@ pub fn objection(reason: Objection) -> Text {
 
 pub fn jam_warning(full: [Track]) -> Text {
   "There's no room for the next arrival on {full.map(it => track_name(it)).join(" or ")}. Make some, or the yard will jam."
+}
+
+pub fn train_name(named: Train) -> Text { "the {named.livery.name} 1–{named.load} train" }
+
+fn move_name(move: Move) -> Text {
+  "{move.count.with_noun("card", "cards")} from {track_name(move.from)} to {move.to + 1}"
+}
+
+pub fn hint_steps(shown: Hint) -> Text {
+  "To send out {train_name(shown.train)}, move {shown.moves.map(it => move_name(it)).join(", then ")}."
 }

@@ -1,0 +1,42 @@
+import test_tabs { css }
+import ./driver { advice, drawn, open_game, score, shunt }
+
+with test_tabs
+
+test "a hint leads, a move at a time, to the train that it names" {
+  tab = open_game()
+  expect tab.texts(css(".hint")) == ["Hint: 3 moves"] and tab.count(css(".route")) == 0
+  tab.click("Hint")
+  expect advice(tab)
+    == "To send out the red 1–2 train, move 1 card from track 1 to 2, then 1 card from track 1 to 5, then 2 cards from track 5 to 8."
+  expect drawn(tab, "#track-1 .suggested") == "b2>" and tab.count(css(".route")) == 1
+  shunt(tab, 1, 2, 1)
+  shunt(tab, 1, 5, 1)
+  expect advice(tab) == "To send out the red 1–2 train, move 2 cards from track 5 to 8."
+  expect drawn(tab, "#track-5 .suggested") == "r2> r1>"
+
+  // The arrow ends on track 8, whose bearing is 87.5 degrees.
+  expect tab.attribute(css(".route .head"), "transform") == "rotate(87.5) translate(0 -474.0)"
+  shunt(tab, 5, 8, 2)
+  expect score(tab) == "60" and tab.count(css(".route")) == 0
+}
+
+test "a hint is put away by another move, and by a second press" {
+  tab = open_game()
+  tab.click("Hint")
+  tab.click("Hint")
+  expect tab.count(css(".route")) == 0
+  tab.click("Hint")
+  shunt(tab, 6, 7, 1)
+  expect tab.count(css(".route, .suggested")) == 0 and tab.is_enabled("Hint")
+}
+
+test "no hint is offered once the arrivals would come before its train" {
+  tab = open_game()
+  shunt(tab, 6, 7, 1)
+  shunt(tab, 7, 6, 1)
+  shunt(tab, 6, 7, 1)
+  expect tab.texts(css(".hint")) == ["Hint: 3 moves"]
+  shunt(tab, 7, 6, 1)
+  expect tab.texts(css(".hint")) == ["No hint"] and tab.is_disabled("Hint")
+}
