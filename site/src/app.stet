@@ -1,13 +1,25 @@
 import icons { Icon }
 import ./board { Board }
+import ./ending { EndingNotice }
 import ./guidance { Guidance }
+import ./new_game { NewGame }
 import ./panel { CallButton, Departures, HintButton, Score, Timetable }
 import ./session
 
+var is_choosing_game = false
+
 view Page() {
   <main class="game dark">
-    <header class="masthead"><h1>"Turntable Patience"</h1></header>
-    <div class="stage"><Board shown={session.shown}/></div>
+    <header class="masthead">
+      <h1>"Turntable Patience"</h1>
+      <p>{session.story.setup.title()}</p>
+    </header>
+    <div class="stage">
+      <Board shown={session.shown}/>
+      if session.shown.ending() is some(ending) {
+        <EndingNotice ended={session.shown} ending={ending}/>
+      }
+    </div>
     <Guidance/>
     <aside class="panel">
       <Timetable shown={session.shown}/>
@@ -21,6 +33,10 @@ view Page() {
       </div>
       <Departures shown={session.shown}/>
       <Score shown={session.shown}/>
+      <div class="menu">
+        <button on.click={@is_choosing_game = true}><Icon name={icons.shuffle}/>"New game"</button>
+      </div>
     </aside>
+    if @is_choosing_game { <NewGame on.close={@is_choosing_game = false}/> }
   </main>
 }

@@ -1,5 +1,7 @@
 // The three shifts, and how a deal's number becomes its cards.
+import json { Json }
 import random
+import time
 import ./card { Card, Facing, Livery }
 import ./game { Booking, Game, Pace, batch_size }
 import ./yard { Track, Yard, track_count }
@@ -11,8 +13,17 @@ pub table Shift | title: Str    | liveries: Int | batches: Int | pace: Pace {
   rush          | "Rush hour"   | 4             | 7            | Pace { interval: 5, closing: 40 }
 }
 
+pub Shift is Json
+
+pub fn Shift.train_count(self) -> Int { @liveries * 3 }
+
 pub const last_number = 99_999
 pub type DealNumber = Int where 1 <= it <= last_number, "Deals are numbered from 1 to 99999."
+
+// Everyone who plays on the same date gets the same number.
+pub fn of_the_day(date: time.Date) -> DealNumber {
+  DealNumber(Int(date.year).floor_mod(100) * 1000 + (Int(date.month) - 1) * 31 + Int(date.day))
+}
 
 // Each livery has three trains, and not a card to spare. So whichever train leaves, the cards that
 // remain still make up the others.

@@ -45,3 +45,12 @@ pub fn drawn(tab: BrowserTab, selector: Str) -> Text {
 pub fn on_track(tab: BrowserTab, number: Int) -> Text { drawn(tab, "#track-{number} .standing") }
 
 pub fn score(tab: BrowserTab) -> Text { tab.texts(css(".score b")).join("") }
+
+// Plays moves such as "582", which takes two cards from track 5 to track 8.
+pub fn play(tab: BrowserTab, moves: Str) {
+  for move in moves.words() {
+    shunt(tab, Int(move[0] - '0'), Int(move[1] - '0'), Int(move[2] - '0'))
+  }
+}
+
+pub fn title(tab: BrowserTab) -> Text { tab.texts(css(".masthead p")).join("") }

@@ -1,4 +1,5 @@
 // A game in progress: the yard, the wagons that are still to come, the clock and the score.
+import json { Json }
 import ./card { Card }
 import ./train { Train, is_ready }
 import ./yard { Move, Track, Yard, track_count }
@@ -17,6 +18,7 @@ pub data Booking { track: Track, card: Card }
 
 // What the player can do.
 pub type Action = transfer(Move) | call_early
+pub Action is Json
 
 // What then happens by itself.
 pub type Event = departure(Track) | arrival(Booking)

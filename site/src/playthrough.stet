@@ -1,8 +1,10 @@
 // A game, as the deal that it began from and all that the player has done since.
+import json { Json }
 import ./deal { DealNumber, Shift }
 import ./game { Action, Game }
 
 pub type Setup = shift(Shift, DealNumber)
+pub Setup is Json
 
 pub fn Setup.start(self) -> Game {
   match self {
@@ -10,7 +12,18 @@ pub fn Setup.start(self) -> Game {
   }
 }
 
+pub fn Setup.title(self) -> Text {
+  match self {
+    :shift(shift, number) => "{shift.title}, deal {number}"
+  }
+}
+
+pub fn Setup.shift_or_easiest(self) -> Shift {
+  if self is :shift(shift, _) { shift } else { :branch }
+}
+
 pub data Playthrough { setup: Setup, actions: List<Action> = [] }
+pub Playthrough is Json
 
 // Returns none if the rules refuse one of the actions.
 pub fn Playthrough.replay(self) -> Game? {

@@ -1,8 +1,10 @@
 // The game that's being played, and the cards that the player has in hand.
+import storage
 import ./game { Action }
 import ./motion
 import ./playback
-import ./playthrough { Playthrough }
+import ./playthrough { Playthrough, Setup }
+import ./saves
 import ./search
 import ./words
 import ./yard { Move, Track, table_capacity }
@@ -10,8 +12,18 @@ import ./yard { Move, Track, table_capacity }
 // The `count` cards of a track that are nearest the turntable.
 pub data Run { track: Track, count: Int }
 
-pub var story = Playthrough { setup: :shift(:branch, 1) }
+// Every tab shows the same game.
+live saved = storage.slot(
+  "turntable.game",
+  Playthrough { setup: :shift(:branch, 1) },
+  from_text: saves.read_game,
+  on.outside_change: clear_board(),
+)
+
+pub live story = @saved.value
 pub live current = @story.replay() else panic("only allowed actions are recorded")
+
+pub live is_under_way = not @story.actions.is_empty() and @current.ending() is none
 
 // The game as it's drawn, which is behind `current` while scenes are playing.
 pub live shown = playback.scene?.before else @current
@@ -111,15 +123,32 @@ fn perform(action: Action) {
   @is_hint_wanted = @shown_hint is some(followed)
     and followed.moves.size > 1
     and action == :transfer(followed.moves[0])
-  @story.actions.push(action)
+  @saved.set(Playthrough { ..@story, actions: @story.actions + [action] })
+  if @current.ending() == :cleared and @story.setup is :shift(shift, _) {
+    saves.note_cleared(shift, @current.score())
+  }
+
   playback.play(scenes)
 }
 
 pub fn undo() {
+  clear_board()
+  var earlier = copy @story
+  if earlier.actions.pop() is not none { @saved.set(earlier) }
+}
+
+pub fn start(setup: Setup) {
+  clear_board()
+  @saved.set(Playthrough { setup })
+}
+
+pub fn start_again() { start(@story.setup) }
+
+// Drops whatever was only about the position that's being left.
+fn clear_board() {
   playback.skip()
   let_go()
   @is_hint_wanted = false
-  @story.actions.pop()
 }
 
 pub fn toggle_hint() {

@@ -1,6 +1,6 @@
 // What the page calls things.
 import ./card { Card }
-import ./game { Booking, Objection }
+import ./game { Booking, Ending, Game, Objection }
 import ./hint { Hint }
 import ./train { Train }
 import ./yard { Move, Refusal, Track }
@@ -56,4 +56,22 @@ fn move_name(move: Move) -> Text {
 
 pub fn hint_steps(shown: Hint) -> Text {
   "To send out {train_name(shown.train)}, move {shown.moves.map(it => move_name(it)).join(", then ")}."
+}
+
+pub table ending_title(ending: Ending) -> Str {
+  :cleared => "All trains away!"
+  :jammed  => "The yard is jammed"
+  :closed  => "The shed has closed"
+}
+
+pub fn ending_reason(ended: Game, ending: Ending) -> Text {
+  match ending {
+    :cleared => "The roundhouse is empty, and the kettle is on."
+    :closed => "The turns ran out with {ended.yard.card_count()} cards still inside."
+    :jammed => if ended.expected.first() is some(booking) {
+      "A card arrived for {track_name(booking.track)}, which was full."
+    } else {
+      "Every track is full, so nothing can move."
+    }
+  }
 }

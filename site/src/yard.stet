@@ -1,4 +1,5 @@
 // The eight tracks, and the only ways in which cards move onto, between and off them.
+import json { Json }
 import ./card { Card, end_for_end }
 import ./train { Train, is_ready, ready_on }
 
@@ -10,6 +11,7 @@ pub type Track = Int where 0 <= it < track_count
 
 // Takes the `count` cards that are nearest the turntable from one track to another.
 pub data Move { from: Track, to: Track, count: Int }
+pub Move is Json
 
 pub type Refusal = same_track | too_few_cards | table_too_short | no_room
 

@@ -1,0 +1,41 @@
+import test_tabs { css }
+import ./driver { card, on_track, open_game, play, title }
+
+with test_tabs
+
+test "a game is still there after a reload, and can still be undone" {
+  tab = open_game()
+  play(tab, "152")
+  tab.reload()
+  expect on_track(tab, 5) == "r2> <b2 r1>"
+  tab.click("Undo")
+  expect on_track(tab, 5) == "r2>"
+}
+
+test "a saved game that's damaged or breaks the rules isn't loaded" {
+  tab = open_game()
+  play(tab, "152")
+  good = tab.stored(:local, "turntable.game") else panic("nothing was saved")
+  for bad in ["[", good.replace(`"count":2`, `"count":3`), good.replace(`"to":4`, `"to":8`)] {
+    expect bad != good
+    tab.store(:local, "turntable.game", bad)
+    tab.reload()
+    expect on_track(tab, 1) == "<r1 b2>" and title(tab) == "Branch line, deal 1"
+  }
+}
+
+test "a move in another tab shows here, and puts down what was held" {
+  (here, there) = (open_game(), open_game())
+  here.click(card(1, 1))
+  play(there, "121")
+  expect on_track(here, 1) == "<r1" and here.count(css(".held")) == 0
+  play(here, "181")
+  expect on_track(there, 8) == "<rL2 r1>"
+}
+
+test "the game goes on when the browser can't save it" {
+  tab = open_game()
+  tab.set_storage_full(true)
+  play(tab, "121 181")
+  expect on_track(tab, 8) == "<rL2 r1>"
+}
