@@ -50,4 +50,34 @@ body { background: var(--night); }
 .menu button { flex: auto; }
 
 dialog { border: 1px solid var(--line); background: var(--panel); color: var(--cream); }
-dialog h2 { color: var(--brass); font-size: 1.7rem; }
+dialog h2 { color: var(--brass); font: 700 1.7rem var(--font-heading); }
+
+/* On a tall screen the board is turned on its side, with the clock above it and the tools below. */
+@media (orientation: portrait) {
+  .game {
+    grid-template:
+      "masthead score" auto
+      "timetable timetable" auto
+      "stage stage" minmax(24rem, calc(100svh - 13.2rem))
+      "guidance guidance" auto
+      "tools tools" auto
+      "departures departures" auto
+      "menu menu" auto / minmax(0, 1fr) auto;
+    height: auto;
+    min-height: 100dvh;
+  }
+
+  .panel { display: contents; }
+  .masthead, .panel > * { z-index: 1; margin: 0; padding: 0.4rem 0.75rem; border: 0; background: var(--panel); }
+  .masthead h1 { font-size: 1.25rem; }
+  .masthead p { margin: 0; font-size: 0.8rem; }
+  .stage { padding: 0; }
+  .game > .guidance { margin: 0; padding-inline: 0.5rem; border-radius: 0; font-size: 0.85rem; }
+
+  .score { grid-area: score; }
+  .timetable { grid-area: timetable; }
+  .departures { grid-area: departures; }
+  .menu { grid-area: menu; padding-bottom: 1rem; }
+  .tools { grid-area: tools; flex-wrap: nowrap; gap: 0.35rem; }
+  .tools button, .tools .call { flex: auto; padding-inline: 0.3rem; white-space: nowrap; }
+}

@@ -2,6 +2,7 @@ import icons { Icon }
 import ./board { Board }
 import ./ending { EndingNotice }
 import ./guidance { Guidance }
+import ./hand
 import ./new_game { NewGame }
 import ./panel { CallButton, Departures, HintButton, Score, Timetable }
 import ./session
@@ -9,8 +10,8 @@ import ./session
 var is_choosing_game = false
 
 view Page() {
-  <main class="game dark">
-    <header class="masthead">
+  <main class="game dark" on.keydown.escape={hand.cancel()}>
+    <header id="masthead" class="masthead">
       <h1>"Turntable Patience"</h1>
       <p>{session.story.setup.title()}</p>
     </header>

@@ -1,6 +1,7 @@
 // The roundhouse, with the cards on its tracks.
 import ./arrivals { ArrivalLine }
 import ./game { Game }
+import ./hand { Dragged }
 import ./playback
 import ./route { Route }
 import ./scenery { Grounds, Turntable }
@@ -20,9 +21,14 @@ pub view Board(shown: Game) {
     viewBox={screen.view_box}
     role="group"
     aria-label="The roundhouse"
-    on.click={session.let_go()}
+    on.pointerdown={hand.begin_gesture()}
+    on.touchmove={if hand.is_pressed { event.prevent_default() }}
   >
-    <g transform="rotate({screen.tilt})">
+    <g
+      transform="rotate({screen.tilt})"
+      role="presentation"
+      on.click={if hand.is_real_click() { session.let_go() }}
+    >
       <Grounds/>
       <Turntable heading={playback.bridge}/>
       <ArrivalLine batch={@waiting}/>
@@ -33,6 +39,7 @@ pub view Board(shown: Game) {
       }
       if session.suggested is some(move) { <Route move={move} shed={shown.yard}/> }
       if playback.scene is some(scene) { <Traffic scene={scene}/> }
+      <Dragged/>
     </g>
   </svg>
 }

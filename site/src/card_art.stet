@@ -13,6 +13,7 @@ pub view CardArt(shown: Card, spot: Spot, size: F64 = 1.0, ...g) {
   live faces_left = ((@heading + screen.tilt) * pi / 180.0).sin() < 0.0
 
   <g
+    role="presentation"
     class="piece livery-{shown.livery.name}"
     class.locomotive={shown.kind is :locomotive(_)}
     transform="{spot.transform()} scale({size})"

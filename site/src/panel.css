@@ -45,3 +45,11 @@ li.gone { border: 1px solid var(--livery); background: var(--livery); }
 li.gone, li.gone small { color: white; }
 
 .score { grid-auto-flow: column; align-items: baseline; justify-content: space-between; }
+
+@media (orientation: portrait) {
+  p b { font-size: 1.5rem; }
+  .score { grid-auto-flow: row; justify-items: end; gap: 0; }
+  .timetable { display: flex; align-items: center; gap: 0.5rem; padding-top: 0; white-space: nowrap; }
+  .pips { flex: 1; gap: 1px; }
+  .remark { display: none; }
+}

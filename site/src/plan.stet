@@ -36,6 +36,14 @@ pub fn at(bearing: F64, distance: F64) -> Text {
 
 pub fn bearing_of(track: Track) -> F64 { (F64(track) - F64(track_count - 1) / 2.0) * track_spread }
 
+// The track whose share of the floor has this point. A little past the wall still counts.
+pub fn track_at(point: Point) -> Track? {
+  distance = (point.x * point.x + point.y * point.y).sqrt()
+  if distance < pit_radius or distance > reach { return none }
+  bearing = point.x.atan2(-point.y) * 180.0 / pi
+  Track.of(try (bearing / track_spread + F64(track_count) / 2.0).floor().to_int())
+}
+
 // Where a card stands on a track. Place 0 is at the door.
 pub fn berth(track: Track, place: Int) -> Spot {
   distance = pit_radius + 10.0 + (F64(track_capacity - place) - 0.5) * card_pitch

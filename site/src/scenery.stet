@@ -27,6 +27,7 @@ pub view Grounds() {
       <stop offset="1" stop-color="#ffcf7d" stop-opacity="0"/>
     </radialGradient>
   </defs>
+  <circle r={line_end} fill="transparent"/>
   for i, (x, y, size) in trees key i { <Tree x={x} y={y} size={size}/> }
   <CoalStage/>
   <path class="floor" d={band(-shed_edge, shed_edge, 0.0, wall_radius)}/>

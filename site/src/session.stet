@@ -99,6 +99,18 @@ pub fn choose_track(track: Track) {
   }
 }
 
+// A drag starts afresh, whatever was held before it.
+pub fn lift(track: Track, place: Int) {
+  let_go()
+  choose_card(track, place)
+}
+
+// A run that's dropped on its own track stays in hand, since that's often a click that slipped.
+pub fn drop() {
+  if @aimed_move is some(move) { return transfer(move) }
+  if @aim is none { @held = none }
+}
+
 fn transfer(move: Move) {
   if @current.yard.refusal(move) is some(refusal) {
     @complaint = words.refusal(refusal)
@@ -140,6 +152,7 @@ pub fn undo() {
 pub fn start(setup: Setup) {
   clear_board()
   @saved.set(Playthrough { setup })
+  Window.scroll_into_view("masthead")
 }
 
 pub fn start_again() { start(@story.setup) }

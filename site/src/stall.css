@@ -4,7 +4,7 @@
 .bay { fill: transparent; stroke-width: 3; transition: fill 0.15s; }
 .lacks-room .bay { fill: rgb(0 0 0 / 0.38); }
 .stall:focus-visible .bay { stroke: var(--brass); }
-.berth { fill: none; stroke: rgb(247 238 218 / 0.16); stroke-width: 2; }
+.berth { fill: transparent; stroke: rgb(247 238 218 / 0.16); stroke-width: 2; }
 
 .plate circle { fill: var(--ink); stroke: var(--brass); stroke-width: 3; }
 .plate text { fill: var(--cream); font-size: 26px; font-weight: 700; text-anchor: middle; }

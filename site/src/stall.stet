@@ -2,6 +2,7 @@
 import ./arrivals { Booked }
 import ./card { Card, end_for_end }
 import ./card_art { CardArt }
+import ./hand
 import ./plan { Spot, bearing_of, berth, pit_radius, track_spread, wall_radius }
 import ./screen { Level }
 import ./session
@@ -29,7 +30,7 @@ pub view Stall(track: Track, cards: [Card], booked: Card?) {
     aria-label={words.track_contents(track, cards)}
     on.click={
       event.stop_propagation()
-      session.choose_track(track)
+      if hand.is_real_click() { session.choose_track(track) }
     }
     on.keydown.enter.prevent={session.choose_track(track)}
     on.keydown.space.prevent={session.choose_track(track)}
@@ -49,9 +50,10 @@ pub view Stall(track: Track, cards: [Card], booked: Card?) {
         class.in-reach={count <= table_capacity and (session.held is none or @held_count > 0)}
         class.suggested={count <= @suggested_count}
         class.held={count <= @held_count}
+        on.pointerdown={hand.press(track, place, event)}
         on.click={
           event.stop_propagation()
-          session.choose_card(track, place)
+          if hand.is_real_click() { session.choose_card(track, place) }
         }
       />
     }
