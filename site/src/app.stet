@@ -35,7 +35,13 @@ view Page() {
       <Departures shown={session.shown}/>
       <Score shown={session.shown}/>
       <div class="menu">
-        <button on.click={@is_choosing_game = true}><Icon name={icons.shuffle}/>"New game"</button>
+        if session.story.setup is :lesson(_) {
+          <button on.click={session.leave_lesson()}>"Leave the lesson"</button>
+        } else {
+          <button on.click={@is_choosing_game = true}>
+            <Icon name={icons.shuffle}/>"New game"
+          </button>
+        }
       </div>
     </aside>
     if @is_choosing_game { <NewGame on.close={@is_choosing_game = false}/> }

@@ -6,31 +6,57 @@ import ./session
 import ./words
 
 pub view EndingNotice(ended: Game, ending: Ending) {
-  :shift(shift, _) = session.story.setup
-
   <section class="ending" class.cleared={ending == :cleared} aria-label="Result">
     <h2>{words.ending_title(ending)}</h2>
-    <p>{words.ending_reason(ended, ending)}</p>
-    <Takings ended={ended}/>
-    if ending == :cleared and saves.best(shift) is some(best) {
-      <p class="record">
-        if best == ended.score() {
-          "That's your best on this shift."
-        } else {
-          "Your best on this shift is {best}."
-        }
-      </p>
+    if ending == :cleared and session.story.setup is :lesson(taught) {
+      <p>{taught.moral}</p>
+    } else {
+      <p>{words.ending_reason(ended, ending)}</p>
+      <Takings ended={ended}/>
+      if ending == :cleared { <Record score={ended.score()}/> }
     }
     <div class="choices">
       if ending != :cleared {
         <button on.click={session.undo()}>"Take that back"</button>
       }
       <button on.click={session.start_again()}>"Play it again"</button>
-      <button class="primary" autofocus on.click={session.start(:shift(shift, any_number()))}>
-        "Another deal"
-      </button>
+      <Onward/>
     </div>
   </section>
+}
+
+view Onward() {
+  match session.story.setup {
+    :shift(shift, _) => <button
+      class="primary"
+      autofocus
+      on.click={session.start(:shift(shift, any_number()))}
+    >
+      "Another deal"
+    </button>
+    :lesson(taught) => if taught.next() is some(next) {
+      <button class="primary" autofocus on.click={session.start(:lesson(next))}>
+        "Next lesson"
+      </button>
+    } else {
+      <button class="primary" autofocus on.click={session.leave_lesson()}>
+        "Play a real game"
+      </button>
+    }
+  }
+}
+
+view Record(score: Int) {
+  :shift(shift, _) = session.story.setup else return
+  best = saves.best(shift) else return
+
+  <p class="record">
+    if best == score {
+      "That's your best on this shift."
+    } else {
+      "Your best on this shift is {best}."
+    }
+  </p>
 }
 
 view Takings(ended: Game) {

@@ -1,6 +1,8 @@
 .guidance {
-  display: grid;
-  place-content: center;
+  display: flex;
+  align-items: center;
+  justify-content: center;
+  gap: 0.8rem;
   min-height: 2.9rem;
   margin: 0;
   padding: 0.2rem 1rem;
@@ -10,4 +12,6 @@
   text-align: center;
 }
 
+p { margin: 0; }
+button { flex: none; }
 .complaint { color: var(--stop); }

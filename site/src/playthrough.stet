@@ -2,19 +2,22 @@
 import json { Json }
 import ./deal { DealNumber, Shift }
 import ./game { Action, Game }
+import ./lesson { Lesson }
 
-pub type Setup = shift(Shift, DealNumber)
+pub type Setup = shift(Shift, DealNumber) | lesson(Lesson)
 pub Setup is Json
 
 pub fn Setup.start(self) -> Game {
   match self {
     :shift(shift, number) => deal.deal(shift, number)
+    :lesson(taught) => taught.start()
   }
 }
 
 pub fn Setup.title(self) -> Text {
   match self {
     :shift(shift, number) => "{shift.title}, deal {number}"
+    :lesson(taught) => "Lesson {Int(taught) + 1} of {Lesson.all.size}: {taught.title}"
   }
 }
 

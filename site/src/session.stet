@@ -20,7 +20,11 @@ live saved = storage.slot(
   on.outside_change: clear_board(),
 )
 
-pub live story = @saved.value
+// A lesson is played on the side, so that the saved game is still there after it.
+var practice: Playthrough? = none
+
+pub live story = @practice else @saved.value
+pub live is_newcomer = @saved.found is none and @practice is none
 pub live current = @story.replay() else panic("only allowed actions are recorded")
 
 pub live is_under_way = not @story.actions.is_empty() and @current.ending() is none
@@ -135,7 +139,7 @@ fn perform(action: Action) {
   @is_hint_wanted = @shown_hint is some(followed)
     and followed.moves.size > 1
     and action == :transfer(followed.moves[0])
-  @saved.set(Playthrough { ..@story, actions: @story.actions + [action] })
+  record(Playthrough { ..@story, actions: @story.actions + [action] })
   if @current.ending() == :cleared and @story.setup is :shift(shift, _) {
     saves.note_cleared(shift, @current.score())
   }
@@ -146,16 +150,26 @@ fn perform(action: Action) {
 pub fn undo() {
   clear_board()
   var earlier = copy @story
-  if earlier.actions.pop() is not none { @saved.set(earlier) }
+  if earlier.actions.pop() is not none { record(earlier) }
 }
 
 pub fn start(setup: Setup) {
   clear_board()
-  @saved.set(Playthrough { setup })
+  record(Playthrough { setup })
   Window.scroll_into_view("masthead")
 }
 
 pub fn start_again() { start(@story.setup) }
+
+pub fn leave_lesson() {
+  clear_board()
+  @practice = none
+}
+
+fn record(latest: Playthrough) {
+  @practice = if latest.setup is :lesson(_) { latest } else { none }
+  if @practice is none { @saved.set(latest) }
+}
 
 // Drops whatever was only about the position that's being left.
 fn clear_board() {
