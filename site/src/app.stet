@@ -2,15 +2,18 @@ import icons { Icon }
 import ./board { Board }
 import ./ending { EndingNotice }
 import ./guidance { Guidance }
-import ./hand
+import ./help { Help }
+import ./keys
 import ./new_game { NewGame }
 import ./panel { CallButton, Departures, HintButton, Score, Timetable }
 import ./session
 
-var is_choosing_game = false
+type Sheet = new_game | help
+
+var sheet: Sheet? = none
 
 view Page() {
-  <main class="game dark" on.keydown.escape={hand.cancel()}>
+  <main class="game dark" on.keydown={keys.press(event)}>
     <header id="masthead" class="masthead">
       <h1>"Turntable Patience"</h1>
       <p>{session.story.setup.title()}</p>
@@ -38,12 +41,14 @@ view Page() {
         if session.story.setup is :lesson(_) {
           <button on.click={session.leave_lesson()}>"Leave the lesson"</button>
         } else {
-          <button on.click={@is_choosing_game = true}>
+          <button on.click={@sheet = :new_game}>
             <Icon name={icons.shuffle}/>"New game"
           </button>
         }
+        <button on.click={@sheet = :help}>"How to play"</button>
       </div>
     </aside>
-    if @is_choosing_game { <NewGame on.close={@is_choosing_game = false}/> }
+    if @sheet == :new_game { <NewGame on.close={@sheet = none}/> }
+    if @sheet == :help { <Help on.close={@sheet = none}/> }
   </main>
 }

@@ -1,0 +1,39 @@
+// The keyboard's shortcuts.
+import widgets/shortcuts { Command }
+import ./hand
+import ./session
+import ./yard { Track, track_count }
+
+pub type Shortcut = track(Track) | put_down | call_early | hint | undo
+
+// These are the ones that the help lists. It explains the tracks' keys in a sentence.
+pub const named: List<Command<Shortcut>> = [
+  Command { id: :put_down, label: "Put the cards down", keys: "escape" },
+  Command { id: :call_early, label: "Call the arrivals early", keys: "c" },
+  Command { id: :hint, label: "Show or hide the hint", keys: "h" },
+  Command { id: :undo, label: "Undo", keys: "u" },
+]
+
+const commands: List<Command<Shortcut>> = named
+  + [Command { id: Shortcut.undo, label: "Undo", keys: "mod+z" }]
+  + List.filled_by(track_count, i => Command {
+    id: Shortcut.track(i),
+    label: "Track {i + 1}",
+    keys: "{i + 1}",
+  })
+
+var listener = shortcuts.Listener()
+
+pub fn press(key: KeyEvent) {
+  shortcut = @listener.press(key, commands) else return
+
+  // Only Undo repeats, since a key that's held too long shouldn't spend turns.
+  if key.repeat and shortcut != :undo { return }
+  match shortcut {
+    :track(track) => session.choose_track(track)
+    :put_down => hand.cancel()
+    :call_early => session.call_early()
+    :hint => session.toggle_hint()
+    :undo => session.undo()
+  }
+}

@@ -1,0 +1,44 @@
+import test_tabs { css }
+import ./driver { drawn, on_track, open_game, play, score, title }
+
+with test_tabs
+
+test "the game can be played by its shortcuts" {
+  tab = open_game()
+  for key in ["1", "1"] { tab.press(key) }
+  expect drawn(tab, "#track-1 .held") == "<r1 b2>"
+  tab.press("escape")
+  expect tab.count(css(".held")) == 0
+  tab.press("h")
+  expect tab.count(css(".route")) == 1
+  for key in ["1", "2", "1", "5", "5", "5", "8", "c"] { tab.press(key) }
+  expect score(tab) == "105"
+  tab.press("u")
+  tab.press("ctrl+z")
+  expect score(tab) == "0" and on_track(tab, 5) == "r2> r1>"
+}
+
+test "a key that's held down calls only one batch" {
+  tab = open_game()
+  tab.key_down("c")
+  tab.key_repeat("c")
+  tab.key_up("c")
+  expect score(tab) == "90"
+}
+
+test "keys do nothing to the game behind a dialog" {
+  tab = open_game()
+  tab.click("How to play")
+  for key in ["1", "2", "c", "escape"] { tab.press(key) }
+  expect tab.count(css("dialog")) == 0 and tab.is_disabled("Undo")
+}
+
+test "taking the lessons from the help leaves the game as it was" {
+  tab = open_game()
+  play(tab, "152")
+  tab.click("How to play")
+  tab.click("Take the lessons")
+  play(tab, "351")
+  tab.click("Leave the lesson")
+  expect title(tab) == "Branch line, deal 1" and on_track(tab, 5) == "r2> <b2 r1>"
+}
