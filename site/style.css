@@ -47,7 +47,7 @@ body { background: var(--night); }
 .tools .call { flex-basis: 100%; }
 
 .menu { display: flex; gap: 0.5rem; margin-top: auto; }
-.menu button { flex: auto; }
+.menu button:not(.icon) { flex: auto; }
 
 dialog { border: 1px solid var(--line); background: var(--panel); color: var(--cream); }
 dialog h2 { color: var(--brass); font: 700 1.7rem var(--font-heading); }

@@ -7,6 +7,7 @@ import ./keys
 import ./new_game { NewGame }
 import ./panel { CallButton, Departures, HintButton, Score, Timetable }
 import ./session
+import ./sound
 
 type Sheet = new_game | help
 
@@ -45,7 +46,15 @@ view Page() {
             <Icon name={icons.shuffle}/>"New game"
           </button>
         }
-        <button on.click={@sheet = :help}>"How to play"</button>
+        <button on.click={@sheet = :help}>"Rules"</button>
+        <button
+          class="icon"
+          aria-label="Sound"
+          aria-pressed={sound.is_on}
+          on.click={sound.toggle()}
+        >
+          <Icon name={if sound.is_on { icons.volume_2 } else { icons.volume_x }}/>
+        </button>
       </div>
     </aside>
     if @sheet == :new_game { <NewGame on.close={@sheet = none}/> }

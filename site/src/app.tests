@@ -73,3 +73,11 @@ test "Enter on a track picks up one card more each time, and on another track de
   tab.press("enter")
   expect on_track(tab, 6) == "r3> r2> b3>"
 }
+
+test "the sound stays off once it's turned off" {
+  tab = open_game()
+  expect tab.attribute("Sound", "aria-pressed") == "true"
+  tab.click("Sound")
+  tab.reload()
+  expect tab.attribute("Sound", "aria-pressed") == "false"
+}

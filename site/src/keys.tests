@@ -28,7 +28,7 @@ test "a key that's held down calls only one batch" {
 
 test "keys do nothing to the game behind a dialog" {
   tab = open_game()
-  tab.click("How to play")
+  tab.click("Rules")
   for key in ["1", "2", "c", "escape"] { tab.press(key) }
   expect tab.count(css("dialog")) == 0 and tab.is_disabled("Undo")
 }
@@ -36,7 +36,7 @@ test "keys do nothing to the game behind a dialog" {
 test "taking the lessons from the help leaves the game as it was" {
   tab = open_game()
   play(tab, "152")
-  tab.click("How to play")
+  tab.click("Rules")
   tab.click("Take the lessons")
   play(tab, "351")
   tab.click("Leave the lesson")

@@ -1,5 +1,6 @@
 // Plays the scenes of the latest action.
 import ./motion { Scene }
+import ./sound
 
 pub var scene: Scene? = none
 pub var progress = 0.0
@@ -15,6 +16,7 @@ pub action play(scenes: List<Scene>) {
   for next in scenes {
     end_scene()
     @scene = next
+    sound.announce(next.motion)
     if not Window.matches_media("(prefers-reduced-motion: reduce)") { await run(next) }
   }
 
