@@ -26,7 +26,7 @@ body { background: var(--night); }
   display: grid;
   grid-template: "stage masthead" auto "stage panel" minmax(0, 1fr) "guidance panel" auto / minmax(0, 1fr) 18.5rem;
   height: 100dvh;
-  overflow: hidden;
+  overflow: clip;
   background: var(--night);
   color: var(--cream);
 }
@@ -51,6 +51,12 @@ body { background: var(--night); }
 
 dialog { border: 1px solid var(--line); background: var(--panel); color: var(--cream); }
 dialog h2 { color: var(--brass); font: 700 1.7rem var(--font-heading); }
+
+@media (orientation: landscape) and (max-height: 30rem) {
+  .game { grid-template-columns: minmax(0, 1fr) 16.5rem; }
+  .masthead h1 { font-size: 1.25rem; }
+  .game > .guidance { min-height: 2.3rem; margin-bottom: 0.3rem; font-size: 0.8rem; }
+}
 
 /* On a tall screen the board is turned on its side, with the clock above it and the tools below. */
 @media (orientation: portrait) {

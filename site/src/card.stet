@@ -1,11 +1,12 @@
 // The cards: locomotives and numbered wagons, in four liveries.
 
-// Each livery has a suit too, so that nobody has to tell them apart by color.
+// Each livery has a suit too, so that nobody has to tell them apart by color. The mark after it
+// stops a phone from drawing it as an emoji.
 pub table Livery | suit: Str {
-  red            | "♥"
-  blue           | "♠"
-  green          | "♣"
-  gold           | "♦"
+  red            | "♥\u{FE0E}"
+  blue           | "♠\u{FE0E}"
+  green          | "♣\u{FE0E}"
+  gold           | "♦\u{FE0E}"
 }
 
 // Out is toward the door at the far end of a track, and in is toward the turntable.

@@ -13,17 +13,18 @@
   border: 3px double var(--tone);
   border-radius: 0.9rem;
   background: var(--panel);
+  outline: none;
   box-shadow: 0 1rem 4rem black;
   text-align: center;
 }
 
 .cleared { --tone: var(--brass); }
-h2 { margin: 0; color: var(--tone); font-size: 2.1rem; }
+h2 { margin: 0; color: var(--tone); font: 700 2.1rem var(--font-heading); }
 p { margin: 0; }
 .record { color: var(--go); }
 
 dl { display: grid; grid-template-columns: 1fr auto; gap: 0.25rem 0; width: 15rem; margin: 0 auto; }
-dt { color: var(--faded); font-weight: 400; text-align: left; }
+dt { color: var(--faded); font: inherit; text-align: left; }
 dd { margin: 0; font-variant-numeric: tabular-nums; text-align: right; }
 .total { padding-top: 0.3rem; border-top: 1px solid var(--line); color: var(--cream); font-size: 1.3rem; font-weight: 700; }
 

@@ -5,8 +5,16 @@ import ./saves
 import ./session
 import ./words
 
+// The notice takes the focus, and not one of its buttons, so that a stray Enter can't end a game
+// that might be taken back.
 pub view EndingNotice(ended: Game, ending: Ending) {
-  <section class="ending" class.cleared={ending == :cleared} aria-label="Result">
+  <section
+    class="ending"
+    class.cleared={ending == :cleared}
+    aria-label="Result"
+    tabindex="-1"
+    autofocus
+  >
     <h2>{words.ending_title(ending)}</h2>
     if ending == :cleared and session.story.setup is :lesson(taught) {
       <p>{taught.moral}</p>
@@ -29,19 +37,14 @@ view Onward() {
   match session.story.setup {
     :shift(shift, _) => <button
       class="primary"
-      autofocus
       on.click={session.start(:shift(shift, any_number()))}
     >
       "Another deal"
     </button>
     :lesson(taught) => if taught.next() is some(next) {
-      <button class="primary" autofocus on.click={session.start(:lesson(next))}>
-        "Next lesson"
-      </button>
+      <button class="primary" on.click={session.start(:lesson(next))}>"Next lesson"</button>
     } else {
-      <button class="primary" autofocus on.click={session.leave_lesson()}>
-        "Play a real game"
-      </button>
+      <button class="primary" on.click={session.leave_lesson()}>"Play a real game"</button>
     }
   }
 }

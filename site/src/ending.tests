@@ -35,6 +35,7 @@ test "a jam ends the game, and can be taken back" {
   play(tab, "232 432 671 761 671 761")
   expect notice(tab) == ["The yard is jammed", "A card arrived for track 3, which was full."]
   expect tab.is_disabled("Call early") and tab.is_disabled("Hint")
+  tab.press("enter")
   tab.press_in(css("#track-1"), "enter")
   expect tab.count(css(".held")) == 0
   tab.click("Take that back")

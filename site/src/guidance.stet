@@ -23,8 +23,9 @@ fn next_step() -> Text {
 
   blocked = session.shown.blocked_tracks()
   if not blocked.is_empty() { return words.jam_warning(blocked) }
+  if session.news is some(news) { return news }
   if session.story.actions.is_empty() {
-    return "Get a locomotive to a door, facing out, with its wagons behind it in order."
+    return "Move a locomotive to a door, facing out, with its wagons behind it in order."
   }
 
   "Pick a card. It moves with all those between it and the turntable."

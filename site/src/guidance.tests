@@ -1,5 +1,5 @@
 import test_tabs { css }
-import ./driver { advice, drawn, open_game, score, shunt }
+import ./driver { advice, drawn, open_game, play, score, shunt }
 
 with test_tabs
 
@@ -39,4 +39,12 @@ test "no hint is offered once the arrivals would come before its train" {
   expect tab.texts(css(".hint")) == ["Hint: 3 moves"]
   shunt(tab, 7, 6, 1)
   expect tab.texts(css(".hint")) == ["No hint"] and tab.is_disabled("Hint")
+}
+
+test "the page says what followed from a move, until the next one" {
+  tab = open_game()
+  play(tab, "671 761 671 121 151 582")
+  expect advice(tab) == "Away goes the red 1–2 train, for 60 points. 4 cards have come in."
+  tab.click("Undo")
+  expect advice(tab) == "Pick a card. It moves with all those between it and the turntable."
 }

@@ -6,7 +6,7 @@ import ./yard { Move, Track }
 
 pub const max_moves = 4
 
-// After `moves`, `train` leaves from `track`.
+// `train` is the one that leaves after the last of the moves.
 pub type Hint { pub readonly moves: List<Move>, pub readonly train: Train }
   where 1 <= moves.size <= max_moves
 

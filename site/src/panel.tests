@@ -5,6 +5,10 @@ with test_tabs
 
 fn clock(tab: BrowserTab) -> List<Text> { tab.texts(css(".timetable :is(h2, p)")) }
 
+fn tickets(tab: BrowserTab, part: Str) -> List<Text> {
+  tab.texts(css(".departures {part}")).map(it => it.replace("\u{FE0E}", ""))
+}
+
 test "the cards that are shown as due arrive after six turns" {
   tab = open_game()
   expect clock(tab) == ["Next arrivals in", "6 turns", "12 cards still to come"]
@@ -64,12 +68,12 @@ test "a full track that has a booking is marked, and stops an early call" {
 
 test "the departure board shows which train left, and what it earned" {
   tab = open_game()
-  expect tab.texts(css(".departures b")) == ["♥ 1–2", "♥ 1–3", "♥ 1–4", "♠ 1–2", "♠ 1–3", "♠ 1–4"]
+  expect tickets(tab, "b") == ["♥ 1–2", "♥ 1–3", "♥ 1–4", "♠ 1–2", "♠ 1–3", "♠ 1–4"]
   shunt(tab, 1, 4, 1)
   shunt(tab, 1, 8, 1)
   shunt(tab, 5, 8, 1)
 
   // Two wagons are 40, and one of them faced forward.
-  expect tab.texts(css(".departures .gone :is(b, small)")) == ["♥ 1–2", "+50"]
+  expect tickets(tab, ".gone :is(b, small)") == ["♥ 1–2", "+50"]
   expect tab.texts(css(".departures h2 span")) == ["1 of 6"] and score(tab) == "50"
 }

@@ -40,6 +40,9 @@ pub var aim: Track? = none
 // Why the player's last try didn't work.
 pub var complaint: Text? = none
 
+// What followed from the last action.
+pub var news: Text? = none
+
 // This follows from the game, so it can never be left over from an earlier position.
 pub live hint = search.find_hint(@current)
 
@@ -144,6 +147,7 @@ fn perform(action: Action) {
     saves.note_cleared(shift, @current.score())
   }
 
+  @news = words.news(scenes)
   playback.play(scenes)
 }
 
@@ -175,6 +179,7 @@ fn record(latest: Playthrough) {
 fn clear_board() {
   playback.skip()
   let_go()
+  @news = none
   @is_hint_wanted = false
 }
 

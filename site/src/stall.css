@@ -5,6 +5,7 @@
 .lacks-room .bay { fill: rgb(0 0 0 / 0.38); }
 .stall:focus-visible .bay { stroke: var(--brass); }
 .berth { fill: transparent; stroke: rgb(247 238 218 / 0.16); stroke-width: 2; }
+.way-out { fill: none; stroke: rgb(230 182 85 / 0.6); stroke-width: 6; stroke-linecap: round; }
 
 .plate circle { fill: var(--ink); stroke: var(--brass); stroke-width: 3; }
 .plate text { fill: var(--cream); font-size: 26px; font-weight: 700; text-anchor: middle; }

@@ -90,6 +90,9 @@ view Bay(track: Track, taken: Int) {
       <rect class="berth" x="-30" y="-32" width="60" height="64" rx="6"/>
     </g>
   }
+  if taken == 0 {
+    <path class="way-out" d="M -14 8 L 0 -8 L 14 8" transform={berth(track, 0).transform()}/>
+  }
   <g class="plate" transform={plate.transform()}>
     <circle r="22"/>
     <Level bearing={plate.bearing}><text y="9">"{track + 1}"</text></Level>

@@ -2,6 +2,7 @@
 import ./card { Card }
 import ./game { Booking, Ending, Game, Objection }
 import ./hint { Hint }
+import ./motion { Scene }
 import ./train { Train }
 import ./yard { Move, Refusal, Track }
 
@@ -74,4 +75,21 @@ pub fn ending_reason(ended: Game, ending: Ending) -> Text {
       "Every track is full, so nothing can move."
     }
   }
+}
+
+// What followed from an action, or none if it was only a transfer.
+pub fn news(scenes: [Scene]) -> Text? {
+  var sentences = List<Text>()
+  for scene in scenes {
+    if scene.motion is :departure(_, left) {
+      sentences.push("Away goes {train_name(left)}, for {left.points()} points.")
+    }
+  }
+
+  arrivals = scenes.count(scene => scene.motion is :arrival(_))
+  if arrivals > 0 {
+    sentences.push("{arrivals.with_noun("card has", "cards have")} come in.")
+  }
+
+  if sentences.is_empty() { none } else { sentences.join(" ") }
 }
