@@ -1,4 +1,4 @@
-import test_tabs { css }
+import test_tabs { css, open_tab }
 import ./driver { advice, card, drawn, on_track, open_game, shunt, track }
 
 with test_tabs
@@ -80,4 +80,21 @@ test "the sound stays off once it's turned off" {
   tab.click("Sound")
   tab.reload()
   expect tab.attribute("Sound", "aria-pressed") == "false"
+}
+
+test "the board and its tools fit a phone" {
+  tab = open_game()
+  (width, height) = each((360, 640), (390, 844), (844, 390))
+  tab.resize(width, height)
+  expect not tab.overflows_horizontally(css("html"))
+  for target in ["Undo", track(1), track(4), track(8), css("#arrivals")] {
+    box = tab.bounding_box(target)
+    expect box.x >= 0.0 and box.x + box.width <= F64(width)
+    expect box.y >= 0.0 and box.y + box.height <= F64(height)
+  }
+}
+
+test "clicking and typing at random never breaks the page" {
+  set_time_limit(120s)
+  open_tab("/").run_random_steps(150)
 }

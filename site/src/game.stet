@@ -92,6 +92,7 @@ pub fn Game.objection_to_calling(self) -> Objection? {
 // Takes the player's action, and leaves what follows from it to `advance`.
 pub fn Game.act(edit self, action: Action) {
   claim if fails { identical(self, old self) }
+  claim if succeeds { old @due() is none }
   claim @expected == old @expected and @departed == old @departed
 
   claim if succeeds and action is :transfer(move) {
@@ -125,6 +126,15 @@ pub fn Game.advance(edit self) -> Event? {
   claim result == old @due()
   claim if result is some(:departure(_)) {
     @departed.size == old @departed.size + 1 and @expected == old @expected
+  }
+
+  claim if result is some(:departure(track)) {
+    @departed.last() == train.ready_on(old @yard.tracks[track])
+  }
+
+  claim if result is some(:arrival(booking)) {
+    @expected == (old @expected)[1..]
+      and @yard.tracks[booking.track] == old @yard.tracks[booking.track] + [booking.card]
   }
 
   event = try @due()

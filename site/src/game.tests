@@ -1,3 +1,7 @@
+import random
+import ./brute_force { allowed_moves }
+import ./card { Kind, Livery }
+import ./deal { DealNumber, Shift }
 import ./notation { bookings_of, yard_of }
 
 fn game_of(tracks: [Str], expected: Str) -> Game {
@@ -72,4 +76,38 @@ test "the shed closes when the last turns run out, unless the last one clears it
 
 test "an empty yard isn't cleared while cards are still to come" {
   expect game_of([], "1:<r1").ending() is none
+}
+
+// How many there are of each card, counting those that have left.
+fn census(game: Game) -> List<Int> {
+  var cards = game.yard.tracks.flat_map(it => it) + game.expected.map(it => it.card)
+  var kinds = cards.map(it => (it.livery, it.kind))
+  for left in game.departed {
+    kinds.push((left.livery, :locomotive(left.load)))
+    for number in 1..=left.load { kinds.push((left.livery, :wagon(number))) }
+  }
+
+  all_kinds = [
+    Kind.locomotive(2), :locomotive(3), :locomotive(4), :wagon(1), :wagon(2), :wagon(3), :wagon(4),
+  ]
+  Livery.all.flat_map(livery => all_kinds.map(kind => kinds.count(it => it == (livery, kind))))
+}
+
+test "careless play keeps every card, is never stuck, and never jams by an early call" (
+  shift: Shift,
+  number: DealNumber,
+) {
+  var game = deal.deal(shift, number), rng = random.new(number)
+  dealt = census(game)
+  while game.ending() is none {
+    if rng.chance(0.1) and game.objection_to_calling() is none {
+      waiting = game.expected.size
+      game.play(:call_early)
+      expect game.expected.size == waiting - 4
+    } else {
+      game.play(:transfer(rng.choice(allowed_moves(game.yard)) else panic("there's no move")))
+    }
+  }
+
+  expect census(game) == dealt
 }

@@ -11,7 +11,7 @@ pub const arrival_bearing = -113.0
 
 // How far the picture reaches from the pivot: toward the fan, and on the other side.
 pub const reach = 648.0
-pub const reach_behind = 242.0
+pub const reach_behind = 248.0
 
 pub data Point { x: F64, y: F64 }
 

@@ -1,4 +1,5 @@
 import random
+import ./brute_force { allowed_moves }
 import ./deal { DealNumber, Shift }
 import ./game { Pace }
 import ./notation { bookings_of, yard_of }
@@ -34,20 +35,6 @@ test "moves that don't send out a train aren't accepted as a hint" {
   expect check(start, [finish, Move { from: 0, to: 1, count: 1 }]) is none
 }
 
-fn allowed_moves(shed: Yard) -> List<Move> {
-  var moves = List<Move>()
-  for from in 0..8 {
-    for to in 0..8 {
-      for count in 1..=4 {
-        move = Move { from, to, count }
-        if shed.refusal(move) is none { moves.push(move) }
-      }
-    }
-  }
-
-  moves
-}
-
 // The slow and obvious search, which tries every move.
 fn can_send_train(shed: Yard, turns: Int) -> Bool {
   if shed.ready_track() is not none { return true }
@@ -58,13 +45,28 @@ fn can_send_train(shed: Yard, turns: Int) -> Bool {
   })
 }
 
-test "the search misses no train that's two moves away" {
-  var rng = random.new(each(1..=40))
-  var shed = yard_of(["<rL3 <r1 r2> <r3", "<b2 <r1", "<bL2 b1>", "<r2 <b3 <rL2 <b1 <r4"])
-  for _ in 0..rng.between(1, 3) { shed.transfer(rng.choice(allowed_moves(shed)) else break) }
-  if shed.ready_track() is not none { return }
-  start = Game(shed, [], Pace { interval: 2, closing: 2 })
-  expect (find_hint(start) is not none) == can_send_train(shed, 2)
+const short_trains = ["<rL3 <r1 r2> <b3", "<b2 <r1", "<bL2 b1>", "<r2 <r3 <rL2 <b1 <r4"]
+const long_trains = ["<rL4 <r1 <b3", "<b2 <r4 <r3", "bL3> <r2", "<b1"]
+
+// Returns whether there was a hint.
+fn compare_searches(seed: Int, turns: game.Turns) -> Bool {
+  var rng = random.new(seed)
+  var shed = yard_of(if seed % 2 == 0 { short_trains } else { long_trains })
+  for _ in 0..rng.between(1, 4 * turns) {
+    shed.transfer(rng.choice(allowed_moves(shed)) else break)
+  }
+
+  if shed.ready_track() is not none { return true }
+  is_found = find_hint(Game(shed, [], Pace { interval: turns, closing: turns })) is not none
+  expect is_found == can_send_train(shed, turns)
+  is_found
+}
+
+test "the search finds a train just when trying every move does" {
+  set_time_limit(120s)
+  (turns, seeds) = each((1, 100), (2, 100), (3, 16))
+  found = List.filled_by(seeds, seed => compare_searches(seed, turns))
+  expect found.has(true) and found.has(false)
 }
 
 test "following a hint in a real deal sends out its train before any card arrives" {
