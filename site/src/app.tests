@@ -98,3 +98,11 @@ test "clicking and typing at random never breaks the page" {
   set_time_limit(120s)
   open_tab("/").run_random_steps(150)
 }
+
+test "a locomotive's picture points the way that its card does" {
+  tab = open_game()
+  expect tab.attribute(css("#track-8 .standing .engine"), "transform")
+    == "translate(0 -9) scale(1 1)"
+  expect tab.attribute(css("#track-7 .standing .engine"), "transform")
+    == "translate(0 -9) scale(-1 1)"
+}

@@ -1,5 +1,5 @@
 import test_tabs { BrowserTab, css }
-import ./driver { advice, card, drawn, on_track, open_game, score, shunt }
+import ./driver { advice, card, drawn, on_track, open_game, score, shunt, track }
 
 with test_tabs
 
@@ -13,6 +13,7 @@ test "the cards that are shown as due arrive after six turns" {
   tab = open_game()
   expect clock(tab) == ["Next arrivals in", "6 turns", "12 cards still to come"]
   expect tab.texts(css(".tag")) == ["1", "3", "5", "8"]
+  expect drawn(tab, ".queued") == "<b1 r4> bL2> <r1"
   expect [1, 2, 3, 5, 8].map(n => drawn(tab, "#track-{n} .due"))
     == ["b1>", "", "<r4", "<bL2", "r1>"]
 
@@ -64,6 +65,16 @@ test "a full track that has a booking is marked, and stops an early call" {
   tab.click("Call early")
   expect advice(tab) == "Make room on track 3 before you call the next arrivals."
   expect score(tab) == "0"
+}
+
+test "a preview shows when a move would leave no room for an arrival" {
+  tab = open_game()
+  shunt(tab, 2, 3, 2)
+  tab.click(card(4, 1))
+  tab.hover(track(3))
+  expect tab.count(css("#track-3 .blocked")) == 1
+  tab.hover(track(5))
+  expect tab.count(css(".blocked")) == 0
 }
 
 test "the departure board shows which train left, and what it earned" {

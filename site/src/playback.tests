@@ -40,3 +40,12 @@ test "a card that's chosen while others are on their way to it comes with them" 
   tab.click(card(3, 2))
   expect drawn(tab, "#track-3 .held") == "<rL4 <r4"
 }
+
+test "choosing a card that's about to leave doesn't pick up the one that takes its place" {
+  tab = open_tab("/")
+  shunt(tab, 1, 4, 1)
+  shunt(tab, 1, 8, 1)
+  shunt(tab, 2, 8, 2)
+  tab.click(card(8, 1))
+  expect on_track(tab, 8) == "b3>" and tab.count(css(".held")) == 0
+}

@@ -15,6 +15,11 @@ test "a hint is offered only if there are turns enough for it" {
   expect find_hint(game_of(tracks, "8:<b1", 2)) is none
 }
 
+test "a hint may build a train backward, and then turn it" {
+  found = find_hint(game_of(["<g4 <rL2", "<g4 r2> r1>"], "", 2))
+  expect found?.moves == [Move { from: 0, to: 1, count: 1 }, Move { from: 1, to: 2, count: 3 }]
+}
+
 test "an arrival that would complete the train doesn't make a hint" {
   expect find_hint(game_of(["<rL2", "<r1"], "1:<r2", 1)) is none
 }
