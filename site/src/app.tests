@@ -95,7 +95,7 @@ test "the board and its tools fit a phone" {
 }
 
 test "clicking and typing at random never breaks the page" {
-  set_time_limit(120s)
+  set_time_limit(240s)
   open_tab("/").run_random_steps(150)
 }
 

@@ -68,7 +68,7 @@ pub fn let_go() {
   @complaint = none
 }
 
-pub fn pick_up(run: Run) {
+fn pick_up(run: Run) {
   playback.skip()
   let_go()
   if @current.ending() is not none { return }
@@ -135,7 +135,7 @@ pub fn call_early() {
 }
 
 fn perform(action: Action) {
-  scenes = motion.scenes_of(@current, action) catch _ { return }
+  scenes = motion.scenes_of(@current, action) catch _ { panic("the action was checked already") }
   let_go()
 
   // A hint stays up for as long as the player follows it.
