@@ -7,7 +7,7 @@
 .blocked circle { fill: #7a1810; stroke: var(--stop); stroke-width: 5; stroke-dasharray: none; }
 
 @media (prefers-reduced-motion: no-preference) {
-  .blocked circle { animation: alarm 0.7s infinite alternate; }
+  .blocked circle { animation: alarm 0.7s 6 alternate; }
 }
 
 @keyframes alarm { to { stroke: white; } }

@@ -5,7 +5,7 @@ path { fill: none; stroke-linecap: round; stroke-linejoin: round; }
 .head { fill: var(--go); stroke: var(--ink); stroke-width: 3; }
 
 @media (prefers-reduced-motion: no-preference) {
-  .dots { animation: march 0.6s linear infinite; }
+  .dots { animation: march 0.6s linear 8; }
 }
 
 @keyframes march { to { stroke-dashoffset: -22; } }
