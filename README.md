@@ -35,7 +35,7 @@ The brief leaves some things open, and these are the readings here. "Out" is awa
 
 ## What's only tested
 
-- That the search finds a hint when there is one. It's compared with trying every move, up to three moves deep. It gives up after 30,000 positions, so "No hint" doesn't always mean that there's none.
+- That the search finds a hint whenever there is one, and one of the shortest. It has no limit at which it gives up. In small yards it's compared with trying every move, up to three moves deep. In real deals it's compared, four moves deep, with trying every first move, and it has to put back together trains that four random moves broke up. Tests also hold its work to a budget, since the page waits for it.
 - That a hint names the right train, and doesn't end in a jam. The same check refuses one that would.
 - The deck and the shuffle, that each particular card is kept through a whole game, the clock's restart after a batch, the endings and the score.
 - All that the page shows and does: drawing, previews, animation, dragging, keys, lessons, saving and the layout on a phone. The sound's switch is tested, but not the sounds.
@@ -46,7 +46,7 @@ It's all in site/src, with each file's tests and styles beside it.
 
 | Part | Files |
 |-|-|
-| The rules, which have no vars or views | card, yard, train, game, hint, search, deal, lesson, notation, playthrough, roster |
+| The rules, which have no vars or views | card, yard, train, game, hint, search, prospect, deal, lesson, notation, playthrough, roster |
 | Places, movement and wording, which have none either | plan, motion, words |
 | The page's state | session, playback, hand, keys, saves, screen, sound |
 | The board | board, scenery, stall, card_art, arrivals, route, traffic |

@@ -1,8 +1,10 @@
 import random
 import ./brute_force { allowed_moves }
+import ./card { Card, Kind, Load, Number }
 import ./deal { DealNumber, Shift }
 import ./game { Pace }
 import ./notation { bookings_of, yard_of }
+import ./yard { Track }
 
 fn game_of(tracks: [Str], expected: Str, turns: game.Turns) -> Game {
   Game(yard_of(tracks), bookings_of(expected), Pace { interval: turns, closing: turns })
@@ -91,4 +93,167 @@ test "following a hint in a real deal sends out its train before any card arrive
     played.settle()
     expect played.ending() != :jammed
   }
+}
+
+// The search once gave up here, and the page said "No hint".
+test "a hint is found for a train that's buried in rush hour" {
+  var played = deal.deal(:rush, 46766)
+  played.play(:transfer(Move { from: 4, to: 0, count: 1 }))
+  found = find_hint(played) else panic("there should be a hint")
+  expect found.train.livery == :green and found.train.load == 2
+  expect found.moves == [
+    Move { from: 2, to: 0, count: 1 },
+    Move { from: 6, to: 0, count: 1 },
+    Move { from: 2, to: 6, count: 2 },
+  ]
+}
+
+// The positions of a game whose player mostly takes the hint, and otherwise moves at random.
+fn positions_in(shift: Shift, number: DealNumber) -> List<Game> {
+  var played = deal.deal(shift, number), rng = random.new(number), seen = List<Game>()
+  while played.ending() is none {
+    seen.push(played)
+    advice = if rng.chance(0.7) { find_hint(played)?.moves.first() } else { none }
+    move = advice else rng.choice(allowed_moves(played.yard)) else panic("there's no move")
+    played.play(:transfer(move))
+  }
+
+  seen
+}
+
+// The length of the shortest hint, by trying every first move and searching only for the rest. If
+// the search agrees with this at every depth, then it agrees with trying every move throughout.
+fn shortest_by_first_moves(start: Game) -> Int? {
+  allowed_moves(start.yard)
+    .filter_map(move => {
+      var next = copy start
+      next.act(:transfer(move))
+      if next.yard.ready_track() is not none {
+        next.settle()
+        return if next.ending() == :jammed { none } else { 1 }
+      }
+
+      var search = Search { yard: next.yard }
+      for turns in 1..=min(3, next.turns_left) {
+        if search.explore(next, turns) { return 1 + turns }
+      }
+
+      none
+    })
+    .min()
+}
+
+test "in real deals, no first move leads to a hint that the search misses, or to a shorter one" {
+  set_time_limit(120s)
+  var lengths = Set<Int?>()
+  shift = each(Shift.branch, Shift.main, Shift.rush)
+  for number in 1..=8 {
+    for start in positions_in(shift, number) {
+      length = find_hint(start).map(it => it.moves.size)
+      expect length == shortest_by_first_moves(start)
+      lengths.add(length)
+    }
+  }
+
+  expect lengths.size == 5
+}
+
+// A yard with a train at one door, and the rest of a real deal's first `count` cards anywhere.
+fn yard_with_train(dealt: Game, count: Int, edit rng: random.Rng) -> Yard {
+  var cards = dealt.yard.tracks.flat_map(it => it) + dealt.expected.map(it => it.card)
+  var shed = Yard()
+  (door, load) = (Track(rng.below(8)), Load(rng.between(2, 4)))
+  for place in 0..=load {
+    kind: Kind = if place == 0 { :locomotive(load) } else { :wagon(Number(place)) }
+    at = cards.find_where(it => it.livery == :red and it.kind == kind)
+      else panic("a card is missing")
+    taken = cards.remove(at)
+    shed.receive(door, if place == 0 { Card { ..taken, facing: :outward } } else { taken })
+  }
+
+  for other in cards[..min(count, cards.size)] {
+    free = List.filled_by(8, i => Track(i)).filter(it => shed.room(it) > 0)
+    shed.receive(rng.choice(free) else panic("the yard is full"), other)
+  }
+
+  shed
+}
+
+// Every move can be taken back by another, so this knows of a hint without searching for it.
+test "a train that was broken up by four moves is put together again" (
+  shift: Shift,
+  number: DealNumber,
+) {
+  set_time_limit(120s)
+  var rng = random.new(number)
+  for _ in 0..10 {
+    var shed = yard_with_train(deal.deal(shift, number), rng.between(0, 42), edit rng)
+    for made in 1..=4 {
+      move = rng.choice(allowed_moves(shed).filter(it => is_near_train(shed, it))) else break
+      shed.transfer(move)
+      if shed.ready_track() is not none { continue }
+      expect candidates(shed, made).has(Move { ..move, from: move.to, to: move.from })
+      expect find_hint(Game(shed, [], Pace { interval: made, closing: made })) is not none
+    }
+  }
+}
+
+// Whether a move takes or covers a red card, which most moves in a full yard wouldn't.
+fn is_near_train(shed: Yard, move: Move) -> Bool {
+  source = shed.tracks[move.from]
+  source[source.size - move.count..].any(it => it.livery == :red)
+    or shed.tracks[move.to].last()?.livery == :red
+}
+
+// The page waits for the search after every move.
+fn work_for(start: Game) -> Int {
+  var search = Search { yard: start.yard }
+  _ = search.deepen(start)
+  search.positions
+}
+
+test "the search looks at only a few positions in most of a game" {
+  set_time_limit(120s)
+  shift = each(Shift.branch, Shift.main, Shift.rush)
+  work = List.filled_by(30, i => positions_in(shift, i + 1)).flat_map(it => it).map(work_for)
+  expect work.sum() <= 10 * work.size and work.all(it => it <= 1000)
+}
+
+// This was the worst of 169,000 positions in rush hour.
+test "the search is still short when there are many ways to a train, and each ends in a jam" {
+  set_time_limit(120s)
+  crowded = game_of(
+    [
+      "<y3 <r2 <y1",
+      "<r1",
+      "y2> <b2 yL3>",
+      "<g4 b1> b2> <b4",
+      "<y3 y2> <g1 <g2 <r3 <gL3",
+      "g3> y2> <rL4 r1>",
+      "<rL3 rL2> b1> bL2>",
+      "yL2> b2> y1>",
+    ],
+    "4:<r2 5:<y1 6:<b1 7:r4>",
+    4,
+  )
+  expect find_hint(crowded) is none and work_for(crowded) <= 10_000
+}
+
+// This hint took the longest to find in those positions.
+test "the search doesn't give up on a hint that's hard to find" {
+  set_time_limit(120s)
+  crowded = game_of(
+    [
+      "<yL2 b1> bL4> y4> <gL3 <rL4",
+      "bL3>",
+      "<b2 <r1 y2> <y1 <r1",
+      "rL3> <g1 b2> rL2> <r2 y2>",
+      "r2>",
+      "<r1 <g1 <b3",
+      "r2> <b1",
+    ],
+    "2:y2> 4:r4> 5:yL4> 8:<g3",
+    4,
+  )
+  expect find_hint(crowded) is not none and work_for(crowded) <= 10_000
 }
