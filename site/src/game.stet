@@ -1,6 +1,7 @@
 // A game in progress: the yard, the wagons that are still to come, the clock and the score.
 import json { Json }
 import ./card { Card }
+import ./rulebook { Position }
 import ./train { Train, is_ready }
 import ./yard { Move, Track, Yard, track_count }
 
@@ -38,7 +39,28 @@ pub type Game {
   // Every card that was dealt is on its way, on a track or in a train that has left.
   claim @expected.size + @yard.card_count() + @departed.sum(it => it.length()) == @cards_dealt
 
+// The game as the rulebook sees it.
+pub spec fn Game.position(self) -> Position {
+  Position {
+    tracks: @yard.tracks,
+    expected: @expected,
+    pace: @pace,
+    turns_left: @turns_left,
+    departed: @departed,
+    early_turns: @early_turns,
+  }
+}
+
 pub fn Game.new(take start: Yard, take expected: List<Booking>, pace: Pace) -> Game {
+  claim result.position() == Position {
+    tracks: (old start).tracks,
+    expected: old expected,
+    pace,
+    turns_left: if (old expected).is_empty() { pace.closing } else { pace.interval },
+    departed: [],
+    early_turns: 0,
+  }
+
   turns_left = if expected.is_empty() { pace.closing } else { pace.interval }
   cards_dealt = start.card_count() + expected.size
   Game { yard: start, expected, pace, turns_left, cards_dealt }
@@ -46,6 +68,8 @@ pub fn Game.new(take start: Yard, take expected: List<Booking>, pace: Pace) -> G
 
 // The cards that will come in together next, or that are left of the batch that's coming in now.
 pub fn Game.next_batch(self) -> [Booking] {
+  claim result == @expected[..rulebook.batch_length(@position())]
+
   if @expected.is_empty() { return [] }
   @expected[..(@expected.size - 1) % batch_size + 1]
 }
@@ -57,6 +81,8 @@ pub fn Game.blocked_tracks(self) -> List<Track> {
 
 // What has to happen before the player can go on.
 pub fn Game.due(self) -> Event? {
+  claim result == rulebook.next_event(@position())
+
   // A train that's ready always leaves first, and no other train does.
   claim (result is some(:departure(_))) == any cards in @yard.tracks { is_ready(cards) }
   claim if result is some(:departure(track)) { is_ready(@yard.tracks[track]) }
@@ -84,6 +110,8 @@ fn Game.is_players_turn(self) -> Bool { @due() is none and @ending() is none }
 
 // Says why the next batch can't be called early, or returns none if it can.
 pub fn Game.objection_to_calling(self) -> Objection? {
+  claim (result is none) == rulebook.permits(@position(), :call_early)
+
   if not @is_players_turn() { return :not_now }
   if @expected.is_empty() { return :nothing_to_call }
   :track_full(try @blocked_tracks().first())
@@ -91,6 +119,8 @@ pub fn Game.objection_to_calling(self) -> Objection? {
 
 // Takes the player's action, and leaves what follows from it to `advance`.
 pub fn Game.act(edit self, action: Action) {
+  claim succeeds == rulebook.permits(old @position(), action)
+  claim if succeeds { @position() == rulebook.acted(old @position(), action) }
   claim if fails { identical(self, old self) }
   claim if succeeds { old @due() is none }
   claim @expected == old @expected and @departed == old @departed
@@ -124,6 +154,7 @@ pub fn Game.act(edit self, action: Action) {
 // Makes the next thing happen that's due, and says what it was.
 pub fn Game.advance(edit self) -> Event? {
   claim result == old @due()
+  claim @position() == rulebook.advanced(old @position())
   claim if result is some(:departure(_)) {
     @departed.size == old @departed.size + 1 and @expected == old @expected
   }
@@ -155,12 +186,17 @@ pub fn Game.advance(edit self) -> Event? {
 // Lets everything happen that's due.
 pub fn Game.settle(edit self) {
   claim @due() is none
+  claim @position() == rulebook.settled(old @position())
 
-  while @advance() is not none {}
+  while @advance() is not none {
+    invariant rulebook.settled(@position()) == rulebook.settled(old @position())
+  }
 }
 
 // Takes an action, and lets all that follows from it happen.
 pub fn Game.play(edit self, action: Action) {
+  claim succeeds == rulebook.permits(old @position(), action)
+  claim if succeeds { @position() == rulebook.played(old @position(), action) }
   claim if succeeds { @due() is none } else { identical(self, old self) }
 
   @act(action)

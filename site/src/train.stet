@@ -23,8 +23,17 @@ pub spec fn is_ready(cards: [Card]) -> Bool {
   }
 }
 
+// The train that these cards make.
+pub spec fn train_of(cards: [Card]) -> Train? {
+  if not is_ready(cards) { return none }
+  :locomotive(load) = cards[0].kind else return none
+  forward = cards[1..load + 1].count(wagon => wagon.facing == :outward)
+  Train { livery: cards[0].livery, load, forward }
+}
+
 // The train that's ready to leave a track which has these cards.
 pub fn ready_on(cards: [Card]) -> Train? {
+  claim result == train_of(cards)
   claim (result is not none) == is_ready(cards)
   claim if result is some(found) {
     cards[0].livery == found.livery and cards[0].kind == :locomotive(found.load)

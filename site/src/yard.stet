@@ -27,6 +27,8 @@ pub fn Yard.card_count(self) -> Int { @tracks.sum(cards => cards.size) }
 
 // Says why a move can't be made, or returns none if it can.
 pub fn Yard.refusal(self, move: Move) -> Refusal? {
+  claim (result is none) == is_allowed(@tracks, move)
+
   if move.from == move.to { return :same_track }
   if move.count > table_capacity { return :table_too_short }
   if move.count < 1 or move.count > @tracks[move.from].size { return :too_few_cards }
@@ -106,6 +108,7 @@ pub fn Yard.receive(edit self, track: Track, card: Card) {
 
 // The first track that has a train ready to leave.
 pub fn Yard.ready_track(self) -> Track? {
+  claim result == @tracks.find_where(cards => is_ready(cards))
   claim if result is some(track) { is_ready(@tracks[track]) }
   claim (result is none) == every cards in @tracks { not is_ready(cards) }
 

@@ -1,0 +1,103 @@
+// The rules of a whole game, written plainly for the claims to refer to. None of this runs. The
+// numbers are written out, so that a slip in one of the code's constants can't change them too.
+import ./card { Card }
+import ./game { Action, Booking, Ending, Event, Pace }
+import ./train { Train, is_ready, train_of }
+import ./yard { Track, is_allowed, shunted }
+
+// All that there is to know about a game.
+pub spec data Position {
+  tracks: [[Card]],
+  expected: [Booking],
+  pace: Pace,
+  turns_left: Int,
+  departed: [Train],
+  early_turns: Int,
+}
+
+pub spec fn has_room(now: Position, track: Track) -> Bool {
+  now.tracks.size == 8 and now.tracks[track].size < 6
+}
+
+// Batches are counted back from the last card, so only the first can be short.
+pub spec fn batch_length(now: Position) -> Int {
+  if now.expected.is_empty() { 0 } else { (now.expected.size - 1) % 4 + 1 }
+}
+
+// Whether the player may do this now.
+pub spec fn permits(now: Position, action: Action) -> Bool {
+  now.turns_left > 0 and not now.tracks.any(cards => is_ready(cards)) and match action {
+    :transfer(move) => is_allowed(now.tracks, move)
+    :call_early => not now.expected.is_empty()
+      and every i in 0..batch_length(now) { has_room(now, now.expected[i].track) }
+  }
+}
+
+// The position straight after an action, before anything has followed from it.
+pub spec fn acted(now: Position, action: Action) -> Position {
+  require permits(now, action)
+
+  match action {
+    :transfer(move) => Position {
+      ..now,
+      tracks: shunted(now.tracks, move),
+      turns_left: now.turns_left - 1,
+    }
+    :call_early => Position { ..now, turns_left: 0, early_turns: now.early_turns + now.turns_left }
+  }
+}
+
+// What happens next by itself. Trains go before arrivals, and by the lowest track first.
+pub spec fn next_event(now: Position) -> Event? {
+  if now.tracks.size != 8 { return none }
+  if now.tracks.find_where(cards => is_ready(cards)) is some(track) { return :departure(track) }
+  booking = try now.expected.first()
+  if now.turns_left == 0 and has_room(now, booking.track) { :arrival(booking) } else { none }
+}
+
+// The position after that has happened.
+pub spec fn advanced(now: Position) -> Position {
+  event = next_event(now) else return now
+  match event {
+    :departure(track) => {
+      leaving = train_of(now.tracks[track]) else return now
+      Position {
+        ..now,
+        tracks: with_track(now.tracks, track, now.tracks[track][leaving.load + 1..]),
+        departed: now.departed + [leaving],
+      }
+    }
+    :arrival(booking) => Position {
+      ..now,
+      tracks: with_track(now.tracks, booking.track, now.tracks[booking.track] + [booking.card]),
+      expected: now.expected[1..],
+      turns_left: if batch_length(now) > 1 {
+        0
+      } else if now.expected.size > 1 {
+        now.pace.interval
+      } else {
+        now.pace.closing
+      },
+    }
+  }
+}
+
+spec fn with_track(tracks: [[Card]], track: Track, cards: [Card]) -> [[Card]] {
+  require tracks.size == 8
+
+  range_list(0, 8).map(other => if other == track { cards } else { tracks[other] })
+}
+
+// The position once nothing more happens by itself.
+pub spec fn settled(now: Position) -> Position {
+  decreases (now.expected.size, now.tracks.sum(cards => cards.size))
+
+  if next_event(now) is none { now } else { settled(advanced(now)) }
+}
+
+// The position after an action and all that follows from it.
+pub spec fn played(now: Position, action: Action) -> Position {
+  require permits(now, action)
+
+  settled(acted(now, action))
+}
