@@ -99,6 +99,28 @@ pub fn Game.due(self) -> Event? {
 }
 
 pub fn Game.ending(self) -> Ending? {
+  // The game is won just when every card has come and gone.
+  claim (result == :cleared)
+    == (@expected.is_empty() and every cards in @yard.tracks { cards.is_empty() })
+
+  // It's lost only when there's no action left to take.
+  claim if result is not none {
+    every action: Action { not rulebook.permits(@position(), action) }
+  }
+
+  // The player is never left with nothing to do in a game that hasn't ended.
+  claim if result is none and @due() is none {
+    any move: Move { rulebook.permits(@position(), :transfer(move)) }
+      or rulebook.permits(@position(), :call_early)
+  }
+
+  // A jam is a card with no room, or a yard with none at all.
+  claim (result == :jammed)
+    == (@due() is none
+      and (@turns_left == 0 and not @expected.is_empty()
+        or every cards in @yard.tracks { cards.size == 6 }))
+
+  proof rulebook.some_move_is_allowed(@yard.tracks)
   if @due() is not none { return none }
   if @expected.is_empty() and @yard.card_count() == 0 { return :cleared }
   if every track in 0..track_count { @yard.room(track) == 0 } { return :jammed }
@@ -187,9 +209,11 @@ pub fn Game.advance(edit self) -> Event? {
 pub fn Game.settle(edit self) {
   claim @due() is none
   claim @position() == rulebook.settled(old @position())
+  claim terminates
 
   while @advance() is not none {
     invariant rulebook.settled(@position()) == rulebook.settled(old @position())
+    decreases (@expected.size, @yard.card_count())
   }
 }
 
@@ -198,6 +222,27 @@ pub fn Game.play(edit self, action: Action) {
   claim succeeds == rulebook.permits(old @position(), action)
   claim if succeeds { @position() == rulebook.played(old @position(), action) }
   claim if succeeds { @due() is none } else { identical(self, old self) }
+  claim terminates
+
+  // The rest say what must never happen to a player, without going by the rulebook's steps.
+  // A move that's allowed isn't refused while the game is on.
+  claim if action is :transfer(move) and yard.is_allowed(old @yard.tracks, move) {
+    succeeds == (old @due() is none and old @ending() is none)
+  }
+
+  // A move costs one turn, and no card comes in while there's another.
+  claim if succeeds and action is :transfer(_) and old @turns_left > 1 {
+    @turns_left == old @turns_left - 1 and @expected == old @expected
+  }
+
+  // An early call brings in the whole batch, if no two of its cards are for the same track.
+  claim if succeeds and action == :call_early and rulebook.batch_fits(old @position()) {
+    @expected == (old @expected)[(old @next_batch().size)..] and @turns_left > 0
+  }
+
+  // No more than one batch comes in at a time, and a train that has left stays gone.
+  claim @expected.size >= old @expected.size - 4
+  claim @departed.size >= old @departed.size and @departed[..old @departed.size] == old @departed
 
   @act(action)
   @settle()
@@ -211,4 +256,11 @@ pub fn Game.spare_points(self) -> Int {
   if @ending() == :cleared { @turns_left * points_per_spare_turn } else { 0 }
 }
 
-pub fn Game.score(self) -> Int { @train_points() + @early_points() + @spare_points() }
+pub fn Game.score(self) -> Int {
+  claim result
+    == @departed.sum(it => 20 * it.load + 10 * it.forward)
+      + 15 * @early_turns
+      + (if @ending() == :cleared { 5 * @turns_left } else { 0 })
+
+  @train_points() + @early_points() + @spare_points()
+}

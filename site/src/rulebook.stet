@@ -3,7 +3,7 @@
 import ./card { Card }
 import ./game { Action, Booking, Ending, Event, Pace }
 import ./train { Train, is_ready, train_of }
-import ./yard { Track, is_allowed, shunted }
+import ./yard { Move, Track, is_allowed, shunted }
 
 // All that there is to know about a game.
 pub spec data Position {
@@ -22,6 +22,14 @@ pub spec fn has_room(now: Position, track: Track) -> Bool {
 // Batches are counted back from the last card, so only the first can be short.
 pub spec fn batch_length(now: Position) -> Int {
   if now.expected.is_empty() { 0 } else { (now.expected.size - 1) % 4 + 1 }
+}
+
+// Whether there's a batch to come, and each of its cards has a track to itself that has room.
+pub spec fn batch_fits(now: Position) -> Bool {
+  not now.expected.is_empty() and every i in 0..batch_length(now) {
+    has_room(now, now.expected[i].track)
+      and every j in 0..i { now.expected[j].track != now.expected[i].track }
+  }
 }
 
 // Whether the player may do this now.
@@ -91,6 +99,16 @@ spec fn with_track(tracks: [[Card]], track: Track, cards: [Card]) -> [[Card]] {
 // The position once nothing more happens by itself.
 pub spec fn settled(now: Position) -> Position {
   decreases (now.expected.size, now.tracks.sum(cards => cards.size))
+  claim if now.turns_left > 0 {
+    result.turns_left == now.turns_left and result.expected == now.expected
+  }
+
+  claim result.expected.size >= now.expected.size - batch_length(now)
+  claim result.departed.size >= now.departed.size
+    and result.departed[..now.departed.size] == now.departed
+  claim if now.turns_left == 0 and batch_fits(now) {
+    result.expected == now.expected[batch_length(now)..] and result.turns_left > 0
+  }
 
   if next_event(now) is none { now } else { settled(advanced(now)) }
 }
@@ -100,4 +118,20 @@ pub spec fn played(now: Position, action: Action) -> Position {
   require permits(now, action)
 
   settled(acted(now, action))
+}
+
+// There's a move to make in any yard that's neither empty nor full.
+pub proof fn some_move_is_allowed(tracks: [[Card]]) {
+  require tracks.size == 8
+  claim if tracks.any(cards => cards.size > 0) and tracks.any(cards => cards.size < 6) {
+    any move: Move { is_allowed(tracks, move) }
+  }
+
+  if tracks.find_where(cards => cards.size > 0) is some(loaded)
+      and tracks.find_where(cards => cards.size < 6) is some(free) {
+    other = (free + 1) % 8
+    prove is_allowed(tracks, Move { from: loaded, to: free, count: 1 })
+      or is_allowed(tracks, Move { from: loaded, to: other, count: 1 })
+      or is_allowed(tracks, Move { from: other, to: free, count: 1 })
+  }
 }
