@@ -3,6 +3,7 @@ import json { Json }
 import ./deal { DealNumber, Shift }
 import ./game { Action, Game }
 import ./lesson { Lesson }
+import ./rulebook { replayed }
 
 pub type Setup = shift(Shift, DealNumber) | lesson(Lesson)
 pub Setup is Json
@@ -30,10 +31,37 @@ pub Playthrough is Json
 
 // Returns none if the rules refuse one of the actions.
 pub fn Playthrough.replay(self) -> Game? {
+  claim if @setup.start() returns dealt {
+    match result {
+      some(reached) => replayed(dealt.position(), @actions) == reached.position()
+      none => replayed(dealt.position(), @actions) is none
+    }
+  }
+
   var played = @setup.start()
-  for action in @actions {
-    played.play(action) catch _ { return none }
+  spec start = played.position()
+  for done, action in @actions {
+    invariant replayed(start, @actions[..done]) == played.position()
+
+    played.play(action) catch _ {
+      proof rulebook.stays_refused(start, @actions, done + 1)
+      return none
+    }
   }
 
   played
+}
+
+// The page records an action and plays the game again from its deal. That comes to the same as
+// playing the action where the game stood, and Undo, which drops it, goes back to just there.
+pub proof fn recording_plays(before: Playthrough, after: Playthrough, action: Action) {
+  require after.setup == before.setup and after.actions == before.actions + [action]
+  claim if before.setup.start() returns _ and before.replay() returns was {
+    if after.replay() returns now {
+      (now is not none) == (was is some(stood) and rulebook.permits(stood.position(), action))
+        and if was is some(stood) and now is some(reached) {
+          reached.position() == rulebook.played(stood.position(), action)
+        }
+    }
+  }
 }

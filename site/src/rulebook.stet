@@ -120,6 +120,21 @@ pub spec fn played(now: Position, action: Action) -> Position {
   settled(acted(now, action))
 }
 
+// The position after each of these actions has been played in turn, if they're all permitted.
+pub spec fn replayed(start: Position, actions: [Action]) -> Position? {
+  last = actions.last() else return start
+  before = try replayed(start, actions[..actions.size - 1])
+  if permits(before, last) { played(before, last) } else { none }
+}
+
+// One action that's refused spoils all that come after it.
+pub proof fn stays_refused(start: Position, actions: [Action], count: Int) {
+  require 0 <= count <= actions.size and replayed(start, actions[..count]) is none
+  claim replayed(start, actions) is none
+
+  if count < actions.size { stays_refused(start, actions[..actions.size - 1], count) }
+}
+
 // There's a move to make in any yard that's neither empty nor full.
 pub proof fn some_move_is_allowed(tracks: [[Card]]) {
   require tracks.size == 8
