@@ -3,7 +3,8 @@
 import ./card { Card }
 import ./game { Action, Game, batch_size }
 import ./plan { Spot, berth, card_pitch, queue }
-import ./train { Train }
+import ./rulebook { Position }
+import ./train { Train, train_of }
 import ./yard { Move, Track }
 
 // Cards that go over the turntable. The first of them leads, from one spot to the other.
@@ -12,8 +13,54 @@ pub data Crossing { cards: List<Card>, from: Spot, to: Spot }
 pub type Motion = transfer(Move, Crossing) | arrival(Crossing) | departure(Track, Train)
 pub data Scene { before: Game, motion: Motion }
 
+// Whether a scene carries just the cards of this move, from where they stand to where they land.
+spec fn Scene.shows_move(self, move: Move) -> Bool {
+  :transfer(shown, crossing) = @motion else return false
+  (source, target) = (@before.yard.tracks[move.from], @before.yard.tracks[move.to])
+  shown == move
+    and crossing.cards.size == move.count
+    and move.count <= source.size
+    and (every i in 0..move.count { crossing.cards[i] == source[source.size - 1 - i] })
+    and identical(crossing.from, berth(move.from, source.size - 1))
+    and identical(crossing.to, berth(move.to, target.size))
+}
+
+// Whether a scene shows what the rules make happen next.
+spec fn Scene.shows_next_event(self) -> Bool {
+  event = rulebook.next_event(@before.position()) else return false
+  match event {
+    :departure(track) => @motion is :departure(shown, leaving)
+      and shown == track
+      and leaving == train_of(@before.yard.tracks[track])
+    :arrival(booking) => @motion is :arrival(crossing)
+      and crossing.cards == [booking.card.turned()]
+      and identical(crossing.to, berth(booking.track, @before.yard.tracks[booking.track].size))
+  }
+}
+
+// Whether these scenes show each event between two positions, in order, and nothing else.
+spec fn show_events(scenes: [Scene], from: Position, to: Position) -> Bool {
+  last = scenes.last() else return from == to
+  last.shows_next_event()
+    and rulebook.advanced(last.before.position()) == to
+    and show_events(scenes[..scenes.size - 1], from, last.before.position())
+}
+
 // Fails if the rules refuse the action.
 pub fn scenes_of(start: Game, action: Action) -> List<Scene> {
+  spec now = start.position()
+  spec moves = if action is :transfer(_) { 1 } else { 0 }
+
+  claim succeeds == rulebook.permits(now, action)
+  claim if succeeds and action is :transfer(move) {
+    result.size > 0 and result[0].before.position() == now and result[0].shows_move(move)
+  }
+
+  // The scenes end just where playing the action does.
+  claim if succeeds {
+    show_events(result[moves..], rulebook.acted(now, action), rulebook.played(now, action))
+  }
+
   var played = copy start, scenes = List<Scene>()
   played.act(action)
   if action is :transfer(move) {
@@ -21,6 +68,13 @@ pub fn scenes_of(start: Game, action: Action) -> List<Scene> {
   }
 
   loop {
+    invariant scenes.size >= moves
+      and show_events(scenes[moves..], rulebook.acted(now, action), played.position())
+    invariant rulebook.settled(played.position()) == rulebook.played(now, action)
+    invariant if action is :transfer(move) {
+      scenes[0].before.position() == now and scenes[0].shows_move(move)
+    }
+
     before = copy played
     motion: Motion = match played.advance() else return scenes {
       :arrival(booking) => :arrival(arrival_crossing(before, booking))

@@ -1,5 +1,9 @@
+import random
+import ./deal { DealNumber, Shift }
 import ./game { Pace }
+import ./brute_force { allowed_moves }
 import ./notation { bookings_of, yard_of }
+import ./search
 
 fn is_at(spot: Spot, expected: Spot) -> Bool {
   (a, b) = (spot.point(), expected.point())
@@ -46,4 +50,47 @@ test "the scenes follow the order of events" {
   })
 
   expect kinds == ["transfer", "red train", "arrival", "blue train", "arrival"]
+}
+
+// The cards that a scene draws on the tracks, read from each door inward. One that has rolled over
+// the turntable is drawn from the far side, and so is seen the other way round.
+fn drawn_at(scene: Scene, progress: F64) -> List<List<Card>> {
+  List.filled_by(8, track => {
+    var cards = List<Card>()
+    cards.extend(scene.standing(track))
+    for place in cards.size..6 {
+      for placed in scene.rolling(progress) {
+        if not is_at(placed.spot, berth(track, place)) { continue }
+        expect place == cards.size
+        cards.push(if placed.spot.distance < 0.0 { placed.card.turned() } else { placed.card })
+      }
+    }
+
+    cards
+  })
+}
+
+test "each scene of a real game starts with the cards as they stood, and ends with them as they stand" {
+  set_time_limit(120s)
+  var played = deal.deal(each(Shift.branch, Shift.main, Shift.rush), DealNumber(each(1..=4)))
+  var rng = random.new(1)
+  while played.ending() is none {
+    action: Action = if search.find_hint(played) is some(found) {
+      :transfer(found.moves[0])
+    } else if played.objection_to_calling() is none {
+      :call_early
+    } else {
+      :transfer(rng.choice(allowed_moves(played.yard)) else panic("there's no move"))
+    }
+
+    scenes = scenes_of(played, action)
+    played.play(action)
+    for i, scene in scenes {
+      after = scenes.get(i + 1)?.before else played
+      expect drawn_at(scene, 0.0) == scene.before.yard.tracks
+      expect drawn_at(scene, 1.0) == after.yard.tracks
+    }
+  }
+
+  expect not played.departed.is_empty()
 }
