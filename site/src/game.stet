@@ -114,11 +114,7 @@ pub fn Game.ending(self) -> Ending? {
       or rulebook.permits(@position(), :call_early)
   }
 
-  // A jam is a card with no room, or a yard with none at all.
-  claim (result == :jammed)
-    == (@due() is none
-      and (@turns_left == 0 and not @expected.is_empty()
-        or every cards in @yard.tracks { cards.size == 6 }))
+  claim (result == :jammed) == rulebook.is_jammed(@position())
 
   proof rulebook.some_move_is_allowed(@yard.tracks)
   if @due() is not none { return none }

@@ -48,3 +48,18 @@ test "the page says what followed from a move, until the next one" {
   tab.click("Undo")
   expect advice(tab) == "Pick a card. It moves with all those between it and the turntable."
 }
+
+test "a hint in rush hour puts its train on the departure board before any card comes in" {
+  tab = open_game()
+  tab.click("New game")
+  tab.click("Rush hour")
+  tab.type("Deal number", "46766")
+  tab.click("Deal")
+  play(tab, "511")
+  tab.click("Hint")
+  expect advice(tab)
+    == "To send out the green 1–2 train, move 1 card from track 3 to 1, then 1 card from track 7 to 1, then 2 cards from track 3 to 7."
+  play(tab, "311 711 372")
+  expect tab.texts(css(".departures .gone b")) == ["♣\u{FE0E} 1–2"]
+  expect tab.texts(css(".timetable p")) == ["1 turn", "28 cards still to come"]
+}

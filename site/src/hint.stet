@@ -1,6 +1,7 @@
 // What a hint promises. Only `check` can make one, so the search needs no trust.
 import ./card { Card }
 import ./game { Game }
+import ./rulebook { Position, acted, advanced, permits, played }
 import ./train { Train, is_ready, ready_on }
 import ./yard { Move, Track }
 
@@ -16,6 +17,25 @@ pub spec fn leads_to_train(tracks: [[Card]], moves: [Move]) -> Bool {
   yard.is_allowed(tracks, move) and leads_to_train(yard.shunted(tracks, move), moves[1..])
 }
 
+// Whether playing these moves, one action at a time, sends out this train. The game accepts each of
+// them, no card arrives and no train leaves until the last, and then this train goes first.
+pub spec fn sends_out(now: Position, moves: [Move], promised: Train) -> Bool {
+  move = moves.first() else return false
+  if not permits(now, :transfer(move)) { return false }
+  after = played(now, :transfer(move))
+  if moves.size > 1 {
+    return after.expected == now.expected
+      and after.departed == now.departed
+      and sends_out(after, moves[1..], promised)
+  }
+
+  first = advanced(acted(now, :transfer(move)))
+  first.expected == now.expected
+    and first.departed == now.departed + [promised]
+    and after.departed.get(now.departed.size) == promised
+    and not rulebook.is_jammed(after)
+}
+
 // Makes these moves a hint, if they send out a train before the next arrivals and those arrivals
 // don't then jam the yard.
 pub fn check(start: Game, moves: [Move]) -> Hint? {
@@ -23,6 +43,13 @@ pub fn check(start: Game, moves: [Move]) -> Hint? {
     found.moves == moves
       and moves.size <= start.turns_left
       and leads_to_train(start.yard.tracks, moves)
+  }
+
+  claim if result is some(found) { sends_out(start.position(), moves, found.train) }
+
+  // No hint that keeps its promise is turned down.
+  claim every promised: Train {
+    if moves.size <= 4 and sends_out(start.position(), moves, promised) { result is not none }
   }
 
   if moves.is_empty() or moves.size > max_moves { return none }
@@ -35,6 +62,14 @@ fn rehearse(take trial: Game, moves: [Move]) -> Train? {
     moves.size <= old trial.turns_left and leads_to_train(old trial.yard.tracks, moves)
   }
 
+  claim if not moves.is_empty() {
+    every promised: Train {
+      (result == promised) == sends_out(old trial.position(), moves, promised)
+    }
+  }
+
+  claim if moves.is_empty() { result == leaves_safely(old trial.position()) }
+
   if moves.first() is some(move) {
     trial.act(:transfer(move)) catch _ { return none }
     return rehearse(trial, moves[1..])
@@ -43,4 +78,10 @@ fn rehearse(take trial: Game, moves: [Move]) -> Train? {
   leaving = ready_on(trial.yard.tracks[try trial.yard.ready_track()])
   trial.settle()
   if trial.ending() == :jammed { none } else { leaving }
+}
+
+// The train that's about to leave, unless the yard will jam after it has gone.
+spec fn leaves_safely(now: Position) -> Train? {
+  some(:departure(track)) = rulebook.next_event(now) else return none
+  if rulebook.is_jammed(rulebook.settled(now)) { none } else { train.train_of(now.tracks[track]) }
 }

@@ -103,9 +103,10 @@ pub spec fn settled(now: Position) -> Position {
     result.turns_left == now.turns_left and result.expected == now.expected
   }
 
-  claim result.expected.size >= now.expected.size - batch_length(now)
+  claim now.expected.size - batch_length(now) <= result.expected.size <= now.expected.size
   claim result.departed.size >= now.departed.size
     and result.departed[..now.departed.size] == now.departed
+  claim if result.expected == now.expected and result.departed == now.departed { result == now }
   claim if now.turns_left == 0 and batch_fits(now) {
     result.expected == now.expected[batch_length(now)..] and result.turns_left > 0
   }
@@ -118,6 +119,13 @@ pub spec fn played(now: Position, action: Action) -> Position {
   require permits(now, action)
 
   settled(acted(now, action))
+}
+
+// A jam is a card that's due and has no room, or a yard with no room at all.
+pub spec fn is_jammed(now: Position) -> Bool {
+  next_event(now) is none
+    and (now.turns_left == 0 and not now.expected.is_empty()
+      or every cards in now.tracks { cards.size == 6 })
 }
 
 // The position after each of these actions has been played in turn, if they're all permitted.

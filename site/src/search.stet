@@ -13,6 +13,8 @@ pub fn find_hint(start: Game) -> Hint? {
     found.moves.size <= start.turns_left and hint.leads_to_train(start.yard.tracks, found.moves)
   }
 
+  claim if result is some(found) { hint.sends_out(start.position(), found.moves, found.train) }
+
   var search = Search { yard: start.yard }
   if search.deepen(start) { check(start, search.moves) } else { none }
 }
