@@ -32,3 +32,15 @@ test "a lesson that goes wrong can be tried again, or left" {
   tab.click("Leave the lesson")
   expect title(tab) == "Branch line, deal 1"
 }
+
+test "a lesson leaves the game that was under way as it stood" {
+  tab = open_game()
+  play(tab, "152")
+  tab.click("Rules")
+  tab.click("Take the lessons")
+  play(tab, "351")
+  tab.click("Undo")
+  play(tab, "353")
+  if each(false, true) { tab.reload() } else { tab.click("Leave the lesson") }
+  expect title(tab) == "Branch line, deal 1" and on_track(tab, 5) == "r2> <b2 r1>"
+}

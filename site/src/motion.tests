@@ -94,3 +94,11 @@ test "each scene of a real game starts with the cards as they stood, and ends wi
 
   expect not played.departed.is_empty()
 }
+
+test "what stood behind a train rolls up to the door" {
+  start = Game(yard_of(["<rL2 <r1", "<g4 b1> <b2 r2>"]), [], Pace { interval: 9, closing: 9 })
+  [_, leaving] = scenes_of(start, :transfer(Move { from: 1, to: 0, count: 3 }))
+    else panic("two scenes are expected")
+  expect drawn_at(leaving, 0.0) == yard_of(["<rL2 <r1 <r2 b2> <b1", "<g4"]).tracks
+  expect drawn_at(leaving, 1.0) == yard_of(["b2> <b1", "<g4"]).tracks
+}

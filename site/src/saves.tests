@@ -71,3 +71,12 @@ test "an old saved game of rush hour loads as it was left" {
     "<b2",
   ]
 }
+
+test "old best scores are shown, each beside its own shift" {
+  tab = open_game()
+  tab.store(:local, "turntable.records", `{"best":[["rush",1200],["main",800]]}`)
+  tab.reload()
+  tab.click("New game")
+  expect [1, 2, 3].map(n => tab.texts(css(".shift:nth-of-type({n}) .best")).join(""))
+    == ["", "Best 800", "Best 1200"]
+}
