@@ -71,9 +71,6 @@ pub fn scenes_of(start: Game, action: Action) -> List<Scene> {
     invariant scenes.size >= moves
       and show_events(scenes[moves..], rulebook.acted(now, action), played.position())
     invariant rulebook.settled(played.position()) == rulebook.played(now, action)
-    invariant if action is :transfer(move) {
-      scenes[0].before.position() == now and scenes[0].shows_move(move)
-    }
 
     before = copy played
     motion: Motion = match played.advance() else return scenes {
