@@ -13,9 +13,9 @@ Send out every train before the shed closes. **Teach me** starts three short les
 
 - **Move.** Pick a card and then another track, or drag it there. The cards between it and the turntable go too. They land in reverse order, each facing the other way. The table holds four cards, and a track holds six.
 - **Trains.** A locomotive that's marked 1–3 leaves when it stands at a door, facing out, with wagons 1, 2 and 3 of its color behind it. Anything behind those rolls up to the door. Each wagon earns 20, and 10 more if it faces forward.
-- **Arrivals.** After every five or six turns, four cards come in, each where its dotted copy shows. If one finds its track full, the yard jams and you lose. Calling them early earns 15 for each turn that you give up. That's refused while one of their tracks is full.
+- **Arrivals.** After every five or six turns, four cards come in, each where its dotted copy shows. If one finds its track full, or they leave every track full, the yard jams and you lose. Calling them early earns 15 for each turn that you give up. That's refused while one of their tracks is full.
 - **Closing.** After the last arrivals, the clock counts down to closing. If you clear the shed, each turn to spare earns 5.
-- **Hints.** The button lights when it has found four moves or fewer that send out a train before the next arrivals, or before closing. Hints and Undo are free.
+- **Hints.** The button lights when four moves or fewer can send out a train before the next arrivals, or before closing, without ending in a jam. Hints and Undo are free.
 - **Keys.** Press a track's number once for each card, and then the number of the track to take them to. Escape puts them down, C calls early, H shows the hint and U undoes.
 
 There are three shifts, of 6, 9 and 12 trains, each with 99,999 numbered deals and a deal of the day. Deals are shuffled, so some may not be winnable. The browser keeps your game and your best winning scores.
@@ -24,21 +24,29 @@ The brief leaves some things open, and these are the readings here. "Out" is awa
 
 ## What's proved
 
-`stet prove` shows these for every position and every move.
+`stet prove` shows these for every position and every action. rulebook.stet has the rules of a whole game, written plainly, and most of them are proved against it.
 
 - **A transfer reverses the moved cards' order and facing exactly.** They land behind what was on the track, and no other card changes. A move that's refused changes nothing.
 - **A transfer never exceeds the table's or a track's capacity.** The yard accepts it just when it takes one to four cards to another track that has room. Nothing else can put a seventh card on a track either.
+- **The game accepts every allowed action on the player's turn,** and no other. Until it has ended there's always one to take, and after that there's none.
+- **An action does what the rulebook says, and nothing more.** A transfer uses exactly one turn. An early call gives up the turns that are left, and moves no card that was on a track. Then only departures and arrivals follow, and they always come to an end.
 - **Only a train that's ready leaves,** and it does so before any card arrives or the player moves again.
-- **Cards arrive only when the turns have run out,** in their booked order. A transfer uses exactly one turn.
+- **Cards arrive only when the turns have run out,** in their booked order and one batch at most, and then the clock restarts. An early call brings in its whole batch, as long as no two of those cards are booked for one track. That no deal books them so is only tested.
 - **The number of cards never changes,** counting those to come, those on the tracks and those that have left.
-- **A hint really sends out a train before the next arrivals.** Each of its moves is allowed, there are turns enough for them all, and the last leaves a train ready. The search isn't trusted for this. Its answer is checked on every call, by playing it on a copy of the game, and what's proved is that nothing else passes that check.
+- **A game is won just when every card has come and gone,** and jams just when a card that's due has no room, or every track is full. The score is the sum that's given above.
+- **A hint really sends out its train before the next arrivals.** Played one at a time, each of its moves is accepted, and no card arrives and no train leaves until the last. Then the train that it names joins the departures before anything else happens, and the arrivals that follow don't jam the yard. The search isn't trusted for this. Its answer is checked on every call, by playing it on a copy of the game, and what's proved is that the check passes just those lists of up to four moves that keep this promise.
+- **Replaying a saved game ends just where its actions lead** from its deal, and gives no game if one of them is refused. Recording an action comes to the same as playing it, and dropping the last, as Undo does, goes back to just where the game stood.
+- **An action's scenes show just what it did.** They're its transfer, if it has one, and then each departure and arrival in order, with the right cards and tracks. They end where playing the action ends.
+
+The proofs stop at the files that have no vars or views. They take the deal as given, and the places on the board as plan.stet works them out. They say nothing about a call that panics.
 
 ## What's only tested
 
-- That the search finds a hint whenever there is one, and one of the shortest. It has no limit at which it gives up. In small yards it's compared with trying every move, up to three moves deep. In real deals it's compared, four moves deep, with trying every first move, and it has to put back together trains that four random moves broke up. Tests also hold its work to a budget, since the page waits for it.
-- That a hint names the right train, and doesn't end in a jam. The same check refuses one that would.
-- The deck and the shuffle, that each particular card is kept through a whole game, the clock's restart after a batch, the endings and the score.
-- All that the page shows and does: drawing, previews, animation, dragging, keys, lessons, saving and the layout on a phone. The sound's switch is tested, but not the sounds.
+- That the search finds a hint whenever there is one, and one of the shortest. It has no limit at which it gives up. In small yards it's compared with trying every move, up to three moves deep. In real deals it's compared, four moves deep, with trying every first move, and it has to put back together trains that four random moves broke up.
+- That the search is quick, since the page waits for it. It usually looks at fewer than ten positions. The worst of 880,000 searches in real deals looked at 7,729, which took an eighth of a second as JavaScript. Tests hold it to a budget.
+- The deck and the shuffle, and that each particular card is kept through a whole game. A checksum pins all 99,999 deals of each shift, with its pace, and an old saved game of each is loaded in the page.
+- That the page hands the rules the action that the player chose, and shows what they answer. That includes the wording of a hint, and where the cards are drawn during a scene.
+- All else that the page shows and does: previews, dragging, keys, lessons, the browser's storage, best scores and the layout on a phone. The sound's switch is tested, but not the sounds.
 
 ## The code
 
@@ -46,13 +54,13 @@ It's all in site/src, with each file's tests and styles beside it.
 
 | Part | Files |
 |-|-|
-| The rules, which have no vars or views | card, yard, train, game, hint, search, prospect, deal, lesson, notation, playthrough, roster |
+| The rules, which have no vars or views | card, yard, train, game, rulebook, hint, search, prospect, deal, lesson, notation, playthrough, roster |
 | Places, movement and wording, which have none either | plan, motion, words |
 | The page's state | session, playback, hand, keys, saves, screen, sound |
 | The board | board, scenery, stall, card_art, arrivals, route, traffic |
 | The rest of the page | app, panel, guidance, ending, new_game, help |
 
-A saved game is its deal and its list of actions, which are played again to load it. So a change to the shuffle or to a shift's pace changes the games that people have saved.
+A saved game is its deal and its list of actions, which are played again to load it. So a change to the shuffle or to a shift's pace would change the games that people have saved, and deal.tests and saves.tests fail at one.
 
 Of Stet's parts, the page uses the look, icons, dialog, shortcuts and extra/sortable/dragging. It leaves out these:
 
