@@ -1,5 +1,5 @@
-import test_tabs { css }
-import ./driver { card, on_track, open_game, play, title }
+import test_tabs { BrowserTab, css }
+import ./driver { advice, card, on_track, open_game, play, score, title }
 
 with test_tabs
 
@@ -38,4 +38,23 @@ test "the game goes on when the browser can't save it" {
   tab.set_storage_full(true)
   play(tab, "121 181")
   expect on_track(tab, 8) == "<rL2 r1>"
+}
+
+// Another tab saves a game, and this one isn't told.
+fn miss_a_save(tab: BrowserTab) -> Text {
+  newer = `{"setup":{"shift":["rush",7]},"actions":["call_early"]}`
+  tab.store(:local, "turntable.game", newer, is_heard: false)
+  newer
+}
+
+test "a move in a tab that missed another's save doesn't erase that game" {
+  tab = open_game()
+  play(tab, "152")
+  newer = miss_a_save(tab)
+  play(tab, "671")
+  expect tab.stored(:local, "turntable.game") == newer
+  expect title(tab) == "Rush hour, deal 7" and score(tab) == "75"
+  expect advice(tab) == "The game had moved on in another tab. This is how it stands now."
+  tab.click("Undo")
+  expect title(tab) == "Rush hour, deal 7" and score(tab) == "0"
 }
