@@ -3,6 +3,8 @@ import ./driver { advice, card, on_track, open_game, play, score, title }
 
 with test_tabs
 
+const to_a_jam = "232 432 671 761 671 761"
+
 test "a game is still there after a reload, and can still be undone" {
   tab = open_game()
   play(tab, "152")
@@ -57,4 +59,22 @@ test "a move in a tab that missed another's save doesn't erase that game" {
   expect advice(tab) == "The game had moved on in another tab. This is how it stands now."
   tab.click("Undo")
   expect title(tab) == "Rush hour, deal 7" and score(tab) == "0"
+}
+
+test "no control replaces a saved game that its tab hasn't shown" {
+  set_time_limit(120s)
+  tab = open_game()
+  (moves, controls) = each(
+    ("152", "Call early"),
+    ("152", "Undo"),
+    ("152", "New game, Deal"),
+    ("152", "New game, Restart this one"),
+    (to_a_jam, "Take that back"),
+    (to_a_jam, "Play it again"),
+    (to_a_jam, "Another deal"),
+  )
+  play(tab, moves)
+  newer = miss_a_save(tab)
+  for control in controls.split(',') { tab.click(control.trim()) }
+  expect tab.stored(:local, "turntable.game") == newer and title(tab) == "Rush hour, deal 7"
 }
