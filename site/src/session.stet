@@ -142,7 +142,7 @@ fn perform(action: Action) {
   @is_hint_wanted = @shown_hint is some(followed)
     and followed.moves.size > 1
     and action == :transfer(followed.moves[0])
-  record(Playthrough { ..@story, actions: @story.actions + [action] })
+  record(Playthrough { ..@story, actions: @story.actions + [action] }) catch _ { return catch_up() }
   if @current.ending() == :cleared and @story.setup is :shift(shift, _) {
     saves.note_cleared(shift, @current.score())
   }
@@ -154,12 +154,14 @@ fn perform(action: Action) {
 pub fn undo() {
   clear_board()
   var earlier = copy @story
-  if earlier.actions.pop() is not none { record(earlier) }
+  if earlier.actions.pop() is not none {
+    record(earlier) catch _ { catch_up() }
+  }
 }
 
 pub fn start(setup: Setup) {
   clear_board()
-  record(Playthrough { setup })
+  record(Playthrough { setup }) catch _ { catch_up() }
   Window.scroll_into_view("masthead")
 }
 
@@ -170,9 +172,24 @@ pub fn leave_lesson() {
   @practice = none
 }
 
-fn record(latest: Playthrough) {
+// Another tab has saved a game that this one hasn't shown.
+data OutOfDate {}
+
+fn record(latest: Playthrough) fails OutOfDate {
   @practice = if latest.setup is :lesson(_) { latest } else { none }
-  if @practice is none { @saved.set(latest) }
+  if @practice is not none { return }
+  seen = copy @saved.value
+  @saved.change(newest => {
+    if newest != seen { fail OutOfDate {} }
+    newest = copy latest
+  })
+}
+
+// Shows the other tab's game, in place of doing what the player asked of the old one.
+fn catch_up() {
+  @saved.read_again()
+  clear_board()
+  @complaint = words.out_of_date
 }
 
 // Drops whatever was only about the position that's being left.

@@ -42,6 +42,26 @@ test "the game goes on when the browser can't save it" {
   expect on_track(tab, 8) == "<rL2 r1>"
 }
 
+test "moves that couldn't be saved are kept, and are saved once there's room" {
+  tab = open_game()
+  play(tab, "671")
+  tab.set_storage_full(true)
+  play(tab, "121 181")
+  tab.set_storage_full(false)
+  play(tab, "761")
+  tab.reload()
+  expect on_track(tab, 8) == "<rL2 r1>" and tab.texts(css(".timetable p"))[0] == "2 turns"
+}
+
+test "a game can be played and saved over one that can't be read" {
+  tab = open_game()
+  tab.store(:local, "turntable.game", "[")
+  tab.reload()
+  play(tab, "152")
+  tab.reload()
+  expect on_track(tab, 5) == "r2> <b2 r1>"
+}
+
 // Another tab saves a game, and this one isn't told.
 fn miss_a_save(tab: BrowserTab) -> Text {
   newer = `{"setup":{"shift":["rush",7]},"actions":["call_early"]}`

@@ -45,6 +45,8 @@ pub fn objection(reason: Objection) -> Text {
   }
 }
 
+pub const out_of_date = "The game had moved on in another tab. This is how it stands now."
+
 pub fn jam_warning(full: [Track]) -> Text {
   "There's no room for the next arrival on {full.map(it => track_name(it)).join(" or ")}. Make some, or the yard will jam."
 }
