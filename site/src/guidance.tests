@@ -63,3 +63,18 @@ test "a hint in rush hour puts its train on the departure board before any card 
   expect tab.texts(css(".departures .gone b")) == ["♣\u{FE0E} 1–2"]
   expect tab.texts(css(".timetable p")) == ["1 turn", "28 cards still to come"]
 }
+
+test "the page warns when the next arrivals would fill every track, and the help gives that rule" {
+  tab = open_game()
+  tab.click("New game")
+  tab.click("Rush hour")
+  tab.type("Deal number", "3774")
+  tab.click("Deal")
+  for _ in 0..6 { tab.press("c") }
+  expect advice(tab)
+    == "The next arrivals would fill every track. Make up a train, or the yard will jam."
+  tab.press("c")
+  expect tab.texts(css(".ending h2")) == ["The yard is jammed"]
+  tab.click("Rules")
+  expect tab.texts(css(".help p")).any(it => it.contains("or they fill every track, the yard jams"))
+}
