@@ -124,6 +124,13 @@ pub fn Game.ending(self) -> Ending? {
   if @expected.is_empty() { :closed } else { :jammed }
 }
 
+// Whether the game would end in a jam if the turns ran out with the cards as they stand.
+pub fn Game.would_jam(self) -> Bool {
+  claim result == rulebook.is_jammed(rulebook.settled(Position { ..@position(), turns_left: 0 }))
+
+  not @blocked_tracks().is_empty()
+}
+
 fn Game.is_players_turn(self) -> Bool { @due() is none and @ending() is none }
 
 // Says why the next batch can't be called early, or returns none if it can.

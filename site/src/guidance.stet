@@ -21,8 +21,7 @@ fn next_step() -> Text {
     return "{run.count.with_noun("card", "cards")} from {words.track_name(run.track)}. Now choose another track."
   }
 
-  blocked = session.shown.blocked_tracks()
-  if not blocked.is_empty() { return words.jam_warning(blocked) }
+  if session.shown.would_jam() { return words.jam_warning(session.shown.blocked_tracks()) }
   if session.news is some(news) { return news }
   if session.story.actions.is_empty() {
     return "Move a locomotive to a door, facing out, with its wagons behind it in order."
