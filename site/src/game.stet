@@ -128,7 +128,10 @@ pub fn Game.ending(self) -> Ending? {
 pub fn Game.would_jam(self) -> Bool {
   claim result == rulebook.is_jammed(rulebook.settled(Position { ..@position(), turns_left: 0 }))
 
-  not @blocked_tracks().is_empty()
+  var later = copy self
+  later.turns_left = 0
+  later.settle()
+  later.ending() == :jammed
 }
 
 fn Game.is_players_turn(self) -> Bool { @due() is none and @ending() is none }

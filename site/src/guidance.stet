@@ -21,7 +21,7 @@ fn next_step() -> Text {
     return "{run.count.with_noun("card", "cards")} from {words.track_name(run.track)}. Now choose another track."
   }
 
-  if session.shown.would_jam() { return words.jam_warning(session.shown.blocked_tracks()) }
+  if session.shown.would_jam() { return words.jam_warning(session.shown) }
   if session.news is some(news) { return news }
   if session.story.actions.is_empty() {
     return "Move a locomotive to a door, facing out, with its wagons behind it in order."

@@ -4,7 +4,7 @@ import ./game { Booking, Ending, Game, Objection }
 import ./hint { Hint }
 import ./motion { Scene }
 import ./train { Train }
-import ./yard { Move, Refusal, Track }
+import ./yard { Move, Refusal, Track, track_capacity, track_count }
 
 // People count tracks from 1.
 pub fn track_name(track: Track) -> Text { "track {track + 1}" }
@@ -47,7 +47,14 @@ pub fn objection(reason: Objection) -> Text {
 
 pub const out_of_date = "The game had moved on in another tab. This is how it stands now."
 
-pub fn jam_warning(full: [Track]) -> Text {
+// What to do about a game that would jam as it stands. Clearing one track is no use if the arrivals
+// would fill them all.
+pub fn jam_warning(now: Game) -> Text {
+  if now.yard.card_count() + now.next_batch().size >= track_count * track_capacity {
+    return "The next arrivals would fill every track. Make up a train, or the yard will jam."
+  }
+
+  full = now.blocked_tracks()
   "There's no room for the next arrival on {full.map(it => track_name(it)).join(" or ")}. Make some, or the yard will jam."
 }
 
