@@ -98,3 +98,10 @@ test "no control replaces a saved game that its tab hasn't shown" {
   for control in controls.split(',') { tab.click(control.trim()) }
   expect tab.stored(:local, "turntable.game") == newer and title(tab) == "Rush hour, deal 7"
 }
+
+test "a lesson that's found in place of the saved game doesn't shut the player out of the shifts" {
+  tab = open_game()
+  tab.store(:local, "turntable.game", `{"setup":{"lesson":"turning"},"actions":[]}`)
+  tab.reload()
+  expect title(tab) == "Branch line, deal 1" and tab.is_enabled("New game")
+}
