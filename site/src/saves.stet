@@ -16,8 +16,10 @@ pub fn note_cleared(shift: Shift, score: Int) {
   @records.change(it => it.best[shift] = max(score, it.best.get(shift) else 0))
 }
 
-// A saved game is read only if the rules allow all of its actions.
+// A saved game is read only if it's a shift, and the rules allow all of its actions.
 pub fn read_game(text: Str) -> Playthrough? {
+  claim if result is some(loaded) { loaded.setup is :shift(_, _) }
+
   saved = try json.try_decode<Playthrough>(text)
   if saved.replay() is none { none } else { saved }
 }
