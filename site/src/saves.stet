@@ -21,5 +21,5 @@ pub fn read_game(text: Str) -> Playthrough? {
   claim if result is some(loaded) { loaded.setup is :shift(_, _) }
 
   saved = try json.try_decode<Playthrough>(text)
-  if saved.replay() is none { none } else { saved }
+  if saved.setup is :lesson(_) or saved.replay() is none { none } else { saved }
 }
