@@ -94,6 +94,14 @@ test "the board and its tools fit a phone" {
   }
 }
 
+test "Undo isn't cut off on a narrow phone" {
+  tab = open_game()
+  width = each(280, 320)
+  tab.resize(width, 568)
+  box = tab.bounding_box("Undo")
+  expect box.x + box.width <= F64(width)
+}
+
 test "clicking and typing at random never breaks the page" {
   set_time_limit(240s)
   open_tab("/").run_random_steps(150)
