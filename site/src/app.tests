@@ -102,6 +102,19 @@ test "Undo isn't cut off on a narrow phone" {
   expect box.x + box.width <= F64(width)
 }
 
+test "no button or track runs off the side of the screen, at any width" {
+  set_time_limit(120s)
+  tab = open_game()
+  for width in [280, 300, 320, 340, 360, 420, 600, 800, 1280] {
+    for height in [400, 900] {
+      tab.resize(width, height)
+      for box in tab.bounding_boxes(css("button, .plate")) {
+        expect box.x >= 0.0 and box.x + box.width <= F64(width)
+      }
+    }
+  }
+}
+
 test "clicking and typing at random never breaks the page" {
   set_time_limit(240s)
   open_tab("/").run_random_steps(150)
