@@ -87,3 +87,9 @@ dialog h2 { color: var(--brass); font: 700 1.7rem var(--font-heading); }
   .tools { grid-area: tools; flex-wrap: nowrap; gap: 0.35rem; }
   .tools button, .tools .call { flex: auto; padding-inline: 0.3rem; white-space: nowrap; }
 }
+
+/* The three tools don't fit in one row here. */
+@media (orientation: portrait) and (max-width: 22rem) {
+  .tools { flex-wrap: wrap; }
+  .tools .call { flex-basis: 100%; }
+}
