@@ -116,6 +116,12 @@ pub fn Game.ending(self) -> Ending? {
 
   claim (result == :jammed) == rulebook.is_jammed(@position())
 
+  // It doesn't end while a train has yet to leave or a card to come in, even on the last turn.
+  claim if @due() is not none { result is none }
+
+  // The shed closes only after the last arrivals, when the turns have run out.
+  claim if result == :closed { @expected.is_empty() and @turns_left == 0 }
+
   proof rulebook.some_move_is_allowed(@yard.tracks)
   if @due() is not none { return none }
   if @expected.is_empty() and @yard.card_count() == 0 { return :cleared }
