@@ -14,14 +14,16 @@ test "a deal has the cards for three trains in each livery" (shift: Shift, numbe
   }
 }
 
-test "a deal is ready to play, and no batch books a track twice" (
-  shift: Shift,
-  number: DealNumber,
-) {
-  dealt = deal(shift, number)
-  expect dealt.due() is none and dealt.ending() is none
-  expect dealt.expected.size == shift.batches * 4
-  for batch in dealt.expected.chunks(4) { expect Set.of(batch.map(it => it.track)).size == 4 }
+// What's proved of an early call holds only for batches like these, so no deal is left to chance.
+test "every deal is ready to play, and no batch books a track twice" {
+  set_time_limit(120s)
+  shift = each(Shift.branch, Shift.main, Shift.rush)
+  for number in 1..=last_number {
+    dealt = deal(shift, number)
+    expect dealt.due() is none and dealt.ending() is none
+    expect dealt.expected.size == shift.batches * 4
+    for batch in dealt.expected.chunks(4) { expect Set.of(batch.map(it => it.track)).size == 4 }
+  }
 }
 
 test "a deal depends on its number alone" {
