@@ -93,7 +93,7 @@ fn census(game: Game) -> List<Int> {
   Livery.all.flat_map(livery => all_kinds.map(kind => kinds.count(it => it == (livery, kind))))
 }
 
-test "careless play keeps every card, is never stuck, and never jams by an early call" (
+test "careless play keeps every card, is never stuck, and gets the whole of each batch it calls" (
   shift: Shift,
   number: DealNumber,
 ) {

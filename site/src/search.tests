@@ -26,7 +26,7 @@ test "an arrival that would complete the train doesn't make a hint" {
   expect find_hint(game_of(["<rL2", "<r1"], "1:<r2", 1)) is none
 }
 
-test "a hint never leads into a jam" {
+test "a hint isn't offered if the arrivals straight after its last move would jam the yard" {
   tracks = ["<rL2 <r1", "<r2", "<g1 <g1 <g1 <g2 <g2 <g2"]
   expect find_hint(game_of(tracks, "4:<b1", 1)) is not none
   expect find_hint(game_of(tracks, "3:<b1", 1)) is none
