@@ -7,18 +7,24 @@ A patience game in a railway roundhouse, where the only way to move a run of car
     stet prove
     stet release        # writes the site to site/dist
 
+## Open questions for the owner
+
+1. **May a hint lead to a lost game?** A hint is refused only if the arrivals straight after its last move would jam the yard. If it leaves a turn or more, there may be too few to make room. In Rush hour deal 462, call early once and follow the hint: its train leaves, and then every move jams. Undo gets the game back. About 1 hint in 80 did this in rush hour, 1 in 2,200 on the main line, and none on the branch line. The brief asks only that the train leaves. The other choice is to offer a hint only if the next arrivals can still be survived, which takes a longer search and gives fewer hints.
+2. **Should an early call that would fill the yard be refused?** Today the page warns of it and accepts it, and the game is lost, as with seven calls in Rush hour deal 3774. A call onto one full track is refused. Refusing both would be more even, but a saved game that ended that way could no longer be loaded.
+3. **Is the saved game safe enough?** A browser that's killed can lose its last minute of moves, and if two tabs save within milliseconds, one move can be lost. There's no Redo, though holding U takes back the whole game, and a new deal can't be undone. A save that can't be read gives way to the first deal without a word. Each could be guarded, at the cost of more code or more questions for the player.
+
 ## How to play
 
 Send out every train before the shed closes. **Teach me** starts three short lessons.
 
 - **Move.** Pick a card and then another track, or drag it there. The cards between it and the turntable go too. They land in reverse order, each facing the other way. The table holds four cards, and a track holds six.
 - **Trains.** A locomotive that's marked 1–3 leaves when it stands at a door, facing out, with wagons 1, 2 and 3 of its color behind it. Anything behind those rolls up to the door. Each wagon earns 20, and 10 more if it faces forward.
-- **Arrivals.** After every five or six turns, four cards come in, each where its dotted copy shows. If one finds its track full, or they leave every track full, the yard jams and you lose. Calling them early earns 15 for each turn that you give up. That's refused while one of their tracks is full.
+- **Arrivals.** After every five or six turns, four cards come in, each where its dotted copy shows. If one finds its track full, or they leave every track full, the yard jams and you lose. The line under the board warns of both, unless it's showing something that you asked for. Calling them early earns 15 for each turn that you give up. That's refused while one of their tracks is full.
 - **Closing.** After the last arrivals, the clock counts down to closing. If you clear the shed, each turn to spare earns 5.
-- **Hints.** The button lights when four moves or fewer can send out a train before the next arrivals, or before closing, without ending in a jam. Hints and Undo are free.
+- **Hints.** The button lights when four moves or fewer can send out a train before the next arrivals, or before closing, without a jam straight after the last move. Hints and Undo are free.
 - **Keys.** Press a track's number once for each card, and then the number of the track to take them to. Escape puts them down, C calls early, H shows the hint and U undoes.
 
-There are three shifts, of 6, 9 and 12 trains, each with 99,999 numbered deals and a deal of the day. Deals are shuffled, so some may not be winnable. The browser keeps your game and your best winning scores.
+There are three shifts, of 6, 9 and 12 trains, each with 99,999 numbered deals and a deal of the day. Deals are shuffled, so some may not be winnable. The browser keeps your game and your best winning scores. All its tabs share one game, and a tab that has fallen behind catches up in place of taking your move.
 
 The brief leaves some things open, and these are the readings here. "Out" is away from the turntable, toward a track's own door. Any run may go on any track that has room. Only the locomotive's facing decides whether a train leaves. A train that's made on the last turn leaves before the arrivals.
 
@@ -31,14 +37,15 @@ The brief leaves some things open, and these are the readings here. "Out" is awa
 - **The game accepts every allowed action on the player's turn,** and no other. Until it has ended there's always one to take, and after that there's none.
 - **An action does what the rulebook says, and nothing more.** A transfer uses exactly one turn. An early call gives up the turns that are left, and moves no card that was on a track. Then only departures and arrivals follow, and they always come to an end.
 - **Only a train that's ready leaves,** and it does so before any card arrives or the player moves again.
-- **Cards arrive only when the turns have run out,** in their booked order and one batch at most, and then the clock restarts. An early call brings in its whole batch, as long as no two of those cards are booked for one track. That no deal books them so is only tested.
+- **Cards arrive only when the turns have run out,** in their booked order and one batch at most, and then the clock restarts. An early call brings in its whole batch, as long as no two of those cards are booked for one track. That no deal books them so is only tested, for every deal.
 - **The number of cards never changes,** counting those to come, those on the tracks and those that have left.
-- **A game is won just when every card has come and gone,** and jams just when a card that's due has no room, or every track is full. The score is the sum that's given above.
-- **A hint really sends out its train before the next arrivals.** Played one at a time, each of its moves is accepted, and no card arrives and no train leaves until the last. Then the train that it names joins the departures before anything else happens, and the arrivals that follow don't jam the yard. The search isn't trusted for this. Its answer is checked on every call, by playing it on a copy of the game, and what's proved is that the check passes just those lists of up to four moves that keep this promise.
-- **Replaying a saved game ends just where its actions lead** from its deal, and gives no game if one of them is refused. Recording an action comes to the same as playing it, and dropping the last, as Undo does, goes back to just where the game stood.
+- **A game is won just when every card has come and gone,** and jams just when a card that's due has no room, or every track is full. The shed closes only when the turns after the last arrivals have run out, and no game ends while a train is still to leave. The score is the sum that's given above.
+- **The check behind the jam warning is exact.** It says yes just when the game would jam if the turns ran out now. That the page shows the warning, and what it says, are only tested.
+- **A hint really sends out its train before the next arrivals.** Played one at a time, each of its moves is accepted, and no card arrives and no train leaves until the last. Then the train that it names joins the departures before anything else happens, and if that move uses up the turns, the arrivals don't jam the yard. Nothing is proved of later turns. The search isn't trusted for this. Its answer is checked on every call, by playing it on a copy of the game, and what's proved is that the check passes just those lists of up to four moves that keep this promise.
+- **Replaying a saved game ends just where its actions lead** from its deal, and gives no game if one of them is refused. Only a shift is ever loaded, and never a lesson. Recording an action comes to the same as playing it, and dropping the last, as Undo does, goes back to just where the game stood.
 - **An action's scenes show just what it did.** They're its transfer, if it has one, and then each departure and arrival in order, with the right cards and tracks. They end where playing the action ends.
 
-The proofs stop at the files that have no vars or views. They take the deal as given, and the places on the board as plan.stet works them out. They say nothing about a call that panics.
+The proofs stop at the page's vars and views. They take the deal as given, and the places on the board as plan.stet works them out. They say nothing about a call that panics.
 
 ## What's only tested
 
