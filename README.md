@@ -39,7 +39,7 @@ The brief leaves some things open, and these are the readings here. "Out" is awa
 - **Only a train that's ready leaves,** and it does so before any card arrives or the player moves again.
 - **Cards arrive only when the turns have run out,** in their booked order and one batch at most, and then the clock restarts. An early call brings in its whole batch, as long as no two of those cards are booked for one track. That no deal books them so is only tested, for every deal.
 - **The number of cards never changes,** counting those to come, those on the tracks and those that have left.
-- **A game is won just when every card has come and gone,** and jams just when a card that's due has no room, or every track is full. The shed closes only when the turns after the last arrivals have run out, and no game ends while a train is still to leave. The score is the sum that's given above.
+- **A game is won just when every card has come and gone,** and jams just when a card that's due has no room, or every track is full. The shed closes only when the turns after the last arrivals have run out, and no game ends before a train that's ready has left. The score is the sum that's given above.
 - **The check behind the jam warning is exact.** It says yes just when the game would jam if the turns ran out now. That the page shows the warning, and what it says, are only tested.
 - **A hint really sends out its train before the next arrivals.** Played one at a time, each of its moves is accepted, and no card arrives and no train leaves until the last. Then the train that it names joins the departures before anything else happens, and if that move uses up the turns, the arrivals don't jam the yard. Nothing is proved of later turns. The search isn't trusted for this. Its answer is checked on every call, by playing it on a copy of the game, and what's proved is that the check passes just those lists of up to four moves that keep this promise.
 - **Replaying a saved game ends just where its actions lead** from its deal, and gives no game if one of them is refused. Only a shift is ever loaded, and never a lesson. Recording an action comes to the same as playing it, and dropping the last, as Undo does, goes back to just where the game stood.
