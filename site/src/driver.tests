@@ -54,3 +54,14 @@ pub fn play(tab: BrowserTab, moves: Str) {
 }
 
 pub fn title(tab: BrowserTab) -> Text { tab.texts(css(".masthead p")).join("") }
+
+// Starts a deal of rush hour, and calls that many batches early.
+pub fn open_rush_hour(number: Int, calls: Int = 0) -> BrowserTab {
+  tab = open_game()
+  tab.click("New game")
+  tab.click("Rush hour")
+  tab.type("Deal number", "{number}")
+  tab.click("Deal")
+  for _ in 0..calls { tab.press("c") }
+  tab
+}

@@ -1,5 +1,5 @@
 import test_tabs { BrowserTab, css }
-import ./driver { advice, card, drawn, on_track, open_game, score, shunt, track }
+import ./driver { advice, card, drawn, on_track, open_game, open_rush_hour, score, shunt, track }
 
 with test_tabs
 
@@ -65,6 +65,17 @@ test "a full track that has a booking is marked, and stops an early call" {
   tab.click("Call early")
   expect advice(tab) == "Make room on track 3 before you call the next arrivals."
   expect score(tab) == "0"
+}
+
+test "an early call that would fill every track is refused, and changes nothing" {
+  tab = open_rush_hour(3774, calls: 6)
+  saved = tab.stored(:local, "turntable.game")
+  if each(false, true) { tab.press("c") } else { tab.click("Call early") }
+  expect score(tab) == "450" and clock(tab)[1..] == ["5 turns", "4 cards still to come"]
+  expect advice(tab) == "Calling now would fill every track and jam the yard."
+  expect tab.stored(:local, "turntable.game") == saved
+  tab.click("Undo")
+  expect score(tab) == "375"
 }
 
 test "a preview shows when a move would leave no room for an arrival" {
