@@ -247,6 +247,9 @@ pub fn Game.play(edit self, action: Action) {
     @turns_left == old @turns_left - 1 and @expected == old @expected
   }
 
+  // An early call never jams the yard.
+  claim if succeeds and action == :call_early { @ending() != :jammed }
+
   // An early call brings in the whole batch, if no two of its cards are for the same track.
   claim if succeeds and action == :call_early and rulebook.batch_fits(old @position()) {
     @expected == (old @expected)[(old @next_batch().size)..] and @turns_left > 0
