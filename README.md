@@ -10,7 +10,7 @@ A patience game in a railway roundhouse, where the only way to move a run of car
 ## Open questions for the owner
 
 1. **May a hint lead to a lost game?** A hint is refused only if the arrivals straight after its last move would jam the yard. If it leaves a turn or more, there may be too few to make room. In Rush hour deal 462, call early once and follow the hint: its train leaves, and then every move jams. Undo gets the game back. About 1 hint in 80 did this in rush hour, 1 in 2,200 on the main line, and none on the branch line. The brief asks only that the train leaves. The other choice is to offer a hint only if the next arrivals can still be survived, which takes a longer search and gives fewer hints.
-2. **Should an early call that would fill the yard be refused?** Today the page warns of it and accepts it, and the game is lost, as with seven calls in Rush hour deal 3774. A call onto one full track is refused. Refusing both would be more even, but a saved game that ended that way could no longer be loaded.
+2. **Can a call onto 44 cards ever be accepted?** The ticket on early calls has a case in which each of the four booked tracks has room for one card, and one of those cards completes a train. That can't happen, since a train is at most five cards long, and so a track's sixth card never completes one. In a real deal, a call onto 44 cards is therefore always refused. The code has no such shortcut: it plays the arrivals out, and accepts the call if a train leaves room, as one can in a made-up yard that has two cards booked for one track.
 3. **Is the saved game safe enough?** A browser that's killed can lose its last minute of moves, and if two tabs save within milliseconds, one move can be lost. There's no Redo, though holding U takes back the whole game, and a new deal can't be undone. A save that can't be read gives way to the first deal without a word. Each could be guarded, at the cost of more code or more questions for the player.
 
 ## How to play
@@ -19,12 +19,14 @@ Send out every train before the shed closes. **Teach me** starts three short les
 
 - **Move.** Pick a card and then another track, or drag it there. The cards between it and the turntable go too. They land in reverse order, each facing the other way. The table holds four cards, and a track holds six.
 - **Trains.** A locomotive that's marked 1–3 leaves when it stands at a door, facing out, with wagons 1, 2 and 3 of its color behind it. Anything behind those rolls up to the door. Each wagon earns 20, and 10 more if it faces forward.
-- **Arrivals.** After every five or six turns, four cards come in, each where its dotted copy shows. If one finds its track full, or they leave every track full, the yard jams and you lose. The line under the board warns of both, unless it's showing something that you asked for. Calling them early earns 15 for each turn that you give up. That's refused while one of their tracks is full.
+- **Arrivals.** After every five or six turns, four cards come in, each where its dotted copy shows. If one finds its track full, or they leave every track full, the yard jams and you lose. The line under the board warns of both, unless it's showing something that you asked for. Calling them early earns 15 for each turn that you give up. That's refused, with the reason, just when they would jam the yard.
 - **Closing.** After the last arrivals, the clock counts down to closing. If you clear the shed, each turn to spare earns 5.
 - **Hints.** The button lights when four moves or fewer can send out a train before the next arrivals, or before closing, without a jam straight after the last move. Hints and Undo are free.
 - **Keys.** Press a track's number once for each card, and then the number of the track to take them to. Escape puts them down, C calls early, H shows the hint and U undoes.
 
 There are three shifts, of 6, 9 and 12 trains, each with 99,999 numbered deals and a deal of the day. Deals are shuffled, so some may not be winnable. The browser keeps your game and your best winning scores. All its tabs share one game, and a tab that has fallen behind catches up in place of taking your move.
+
+A game that was saved after an early call had filled the yard, which the first release allowed, opens as it stood just before that call. Any other save that breaks the rules can't be read.
 
 The brief leaves some things open, and these are the readings here. "Out" is away from the turntable, toward a track's own door. Any run may go on any track that has room. Only the locomotive's facing decides whether a train leaves. A train that's made on the last turn leaves before the arrivals.
 
@@ -36,6 +38,7 @@ The brief leaves some things open, and these are the readings here. "Out" is awa
 - **A transfer never exceeds the table's or a track's capacity.** The yard accepts it just when it takes one to four cards to another track that has room. Nothing else can put a seventh card on a track either.
 - **The game accepts every allowed action on the player's turn,** and no other. Until it has ended there's always one to take, and after that there's none.
 - **An action does what the rulebook says, and nothing more.** A transfer uses exactly one turn. An early call gives up the turns that are left, and moves no card that was on a track. Then only departures and arrivals follow, and they always come to an end.
+- **Calling early never jams the yard.** On the player's turn it's refused only if it would, or if there's nothing to call.
 - **Only a train that's ready leaves,** and it does so before any card arrives or the player moves again.
 - **Cards arrive only when the turns have run out,** in their booked order and one batch at most, and then the clock restarts. An early call brings in its whole batch, as long as no two of those cards are booked for one track. That no deal books them so is only tested, for every deal.
 - **The number of cards never changes,** counting those to come, those on the tracks and those that have left.

@@ -25,7 +25,7 @@ pub Action is Json
 pub type Event = departure(Track) | arrival(Booking)
 
 pub type Ending = cleared | jammed | closed
-pub type Objection = not_now | nothing_to_call | track_full(Track)
+pub type Objection = not_now | nothing_to_call | track_full(Track) | yard_full
 
 pub type Game {
   pub readonly yard: Yard,
@@ -123,6 +123,7 @@ pub fn Game.ending(self) -> Ending? {
   claim if result == :closed { @expected.is_empty() and @turns_left == 0 }
 
   proof rulebook.some_move_is_allowed(@yard.tracks)
+  proof rulebook.few_cards_never_jam(Position { ..@position(), turns_left: 0 })
   if @due() is not none { return none }
   if @expected.is_empty() and @yard.card_count() == 0 { return :cleared }
   if every track in 0..track_count { @yard.room(track) == 0 } { return :jammed }
@@ -132,7 +133,7 @@ pub fn Game.ending(self) -> Ending? {
 
 // Whether the game would end in a jam if the turns ran out with the cards as they stand.
 pub fn Game.would_jam(self) -> Bool {
-  claim result == rulebook.is_jammed(rulebook.settled(Position { ..@position(), turns_left: 0 }))
+  claim result == rulebook.would_jam(@position())
 
   var later = copy self
   later.turns_left = 0
@@ -148,7 +149,8 @@ pub fn Game.objection_to_calling(self) -> Objection? {
 
   if not @is_players_turn() { return :not_now }
   if @expected.is_empty() { return :nothing_to_call }
-  :track_full(try @blocked_tracks().first())
+  if not @would_jam() { return none }
+  if @blocked_tracks().first() is some(track) { :track_full(track) } else { :yard_full }
 }
 
 // Takes the player's action, and leaves what follows from it to `advance`.
@@ -259,6 +261,10 @@ pub fn Game.play(edit self, action: Action) {
   claim @expected.size >= old @expected.size - 4
   claim @departed.size >= old @departed.size and @departed[..old @departed.size] == old @departed
 
+  proof rulebook.bonus_changes_nothing(
+    Position { ..@position(), turns_left: 0 },
+    @early_turns + @turns_left,
+  )
   @act(action)
   @settle()
 }

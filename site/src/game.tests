@@ -58,10 +58,31 @@ test "a card that has no room jams the yard, and can't be called" {
   expect game.play(shunt(0, 3, 1)) fails Objection.not_now
 }
 
-test "a yard with no room at all is jammed" {
-  full = "<r1 <r1 <r1 <r2 <r2 <r2"
-  expect game_of([full; 8], "").ending() == :jammed
+const five = "<g1 <g1 <g1 <g2 <g2"
+const six = "<r1 <r1 <r1 <r2 <r2 <r2"
+
+test "a call is refused if it would fill the last free place, and not if it would leave one" {
+  batch = "1:<b1 2:<b2 3:<b3 4:<b4"
+  var game = game_of([five, five, five, five, six, six, six, six], batch)
+  expect game.play(:call_early) fails Objection.yard_full
+  var roomier = game_of([five, five, five, five, five, six, six, six], batch)
+  roomier.play(:call_early)
+  expect roomier.yard.card_count() == 47 and roomier.ending() is none
 }
+
+// A train is at most five cards long, so a track's sixth card never completes one. That's why two
+// cards are booked for track 1 here, though no deal does that.
+test "a call onto 44 cards is accepted if one of its cards completes a train" {
+  tracks = ["<bL4 <b1 <b2 <b3", five, five, six, six, six, six, six]
+  var game = game_of(tracks, "1:<b4 1:<y1 2:<y2 3:<y3")
+  expect game.yard.card_count() == 44
+  game.play(:call_early)
+  expect game.departed.size == 1 and game.yard.card_count() == 43 and game.ending() is none
+  var unlucky = game_of(tracks, "1:<y4 1:<y1 2:<y2 3:<y3")
+  expect unlucky.play(:call_early) fails Objection.yard_full
+}
+
+test "a yard with no room at all is jammed" { expect game_of([six; 8], "").ending() == :jammed }
 
 test "the shed closes when the last turns run out, unless the last one clears it" {
   var game = game_of(["r2> r1> rL2>"], "")

@@ -1,5 +1,5 @@
 import test_tabs { css }
-import ./driver { advice, drawn, open_game, play, score, shunt }
+import ./driver { advice, drawn, open_game, open_rush_hour, play, score, shunt }
 
 with test_tabs
 
@@ -50,11 +50,7 @@ test "the page says what followed from a move, until the next one" {
 }
 
 test "a hint in rush hour puts its train on the departure board before any card comes in" {
-  tab = open_game()
-  tab.click("New game")
-  tab.click("Rush hour")
-  tab.type("Deal number", "46766")
-  tab.click("Deal")
+  tab = open_rush_hour(46766)
   play(tab, "511")
   tab.click("Hint")
   expect advice(tab)
@@ -65,15 +61,10 @@ test "a hint in rush hour puts its train on the departure board before any card 
 }
 
 test "the page warns when the next arrivals would fill every track, and the help gives that rule" {
-  tab = open_game()
-  tab.click("New game")
-  tab.click("Rush hour")
-  tab.type("Deal number", "3774")
-  tab.click("Deal")
-  for _ in 0..6 { tab.press("c") }
+  tab = open_rush_hour(3774, calls: 6)
   expect advice(tab)
     == "The next arrivals would fill every track. Make up a train, or the yard will jam."
-  tab.press("c")
+  play(tab, "341 631 461 341 431")
   expect tab.texts(css(".ending h2")) == ["The yard is jammed"]
   tab.click("Rules")
   expect tab.texts(css(".help p")).any(it => it.contains("or they fill every track, the yard jams"))

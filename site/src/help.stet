@@ -36,7 +36,7 @@ pub view Help(on.close) {
 
     <h3>"Mind the arrivals"</h3>
     <p>
-      "Every few turns, the four dotted cards arrive. If one finds its track full, or they fill every track, the yard jams and the game is lost. Call them early, and you get {points_per_early_turn} for each turn that you give up. After the last of them, the clock counts down to closing, and each turn that you have to spare earns {points_per_spare_turn}."
+      "Every few turns, the four dotted cards arrive. If one finds its track full, or they fill every track, the yard jams and the game is lost. Call them early, and you get {points_per_early_turn} for each turn that you give up. A call that would jam the yard is refused. After the last of them, the clock counts down to closing, and each turn that you have to spare earns {points_per_spare_turn}."
     </p>
 
     <h3>"Take a hint"</h3>

@@ -36,8 +36,7 @@ pub spec fn batch_fits(now: Position) -> Bool {
 pub spec fn permits(now: Position, action: Action) -> Bool {
   now.turns_left > 0 and not now.tracks.any(cards => is_ready(cards)) and match action {
     :transfer(move) => is_allowed(now.tracks, move)
-    :call_early => not now.expected.is_empty()
-      and every i in 0..batch_length(now) { has_room(now, now.expected[i].track) }
+    :call_early => not now.expected.is_empty() and not would_jam(now)
   }
 }
 
@@ -128,6 +127,11 @@ pub spec fn is_jammed(now: Position) -> Bool {
       or every cards in now.tracks { cards.size == 6 })
 }
 
+// Whether the yard would jam if the turns ran out with the cards as they stand.
+pub spec fn would_jam(now: Position) -> Bool {
+  is_jammed(settled(Position { ..now, turns_left: 0 }))
+}
+
 // The position after each of these actions has been played in turn, if they're all permitted.
 pub spec fn replayed(start: Position, actions: [Action]) -> Position? {
   last = actions.last() else return start
@@ -157,4 +161,23 @@ pub proof fn some_move_is_allowed(tracks: [[Card]]) {
       or is_allowed(tracks, Move { from: loaded, to: other, count: 1 })
       or is_allowed(tracks, Move { from: other, to: free, count: 1 })
   }
+}
+
+// The bonus for calling early has no bearing on what follows from a call.
+pub proof fn bonus_changes_nothing(now: Position, early_turns: Int) {
+  decreases (now.expected.size, now.tracks.sum(cards => cards.size))
+  claim settled(Position { ..now, early_turns }) == Position { ..settled(now), early_turns }
+
+  if next_event(now) is not none { bonus_changes_nothing(advanced(now), early_turns) }
+}
+
+// A batch can't jam a yard that's all but empty.
+pub proof fn few_cards_never_jam(now: Position) {
+  decreases (now.expected.size, now.tracks.sum(cards => cards.size))
+  spec coming = if now.turns_left == 0 { batch_length(now) } else { 0 }
+  claim if now.tracks.size == 8 and now.tracks.sum(cards => cards.size) + coming < 6 {
+    not is_jammed(settled(now))
+  }
+
+  if next_event(now) is not none { few_cards_never_jam(advanced(now)) }
 }

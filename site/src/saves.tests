@@ -1,7 +1,7 @@
 // Games as the first release saved them. The page runs as JavaScript, so these also check that it
 // shuffles as the other tests do. Don't update one that fails, since people hold games like it.
 import test_tabs { BrowserTab, css }
-import ./driver { on_track, open_game, score, title }
+import ./driver { on_track, open_game, play, score, title }
 
 with test_tabs
 
@@ -70,6 +70,35 @@ test "an old saved game of rush hour loads as it was left" {
     "y2> <r2 r1> <y1",
     "<b2",
   ]
+}
+
+const call = `"call_early"`
+
+test "an old game that ended in a call which filled the yard opens as it stood before that call" {
+  tab = open_saved(`{"shift":["rush",3774]}`, [call; 7])
+  expect title(tab) == "Rush hour, deal 3774" and score(tab) == "450"
+  expect clock(tab) == ["5 turns", "4 cards still to come"]
+  before = tracks(tab)
+  play(tab, "341")
+  tab.reload()
+  expect score(tab) == "450" and clock(tab)[0] == "4 turns"
+  tab.click("Undo")
+  expect tracks(tab) == before
+  tab.click("Undo")
+  tab.reload()
+  expect score(tab) == "375"
+}
+
+test "no other save that ends in a refused action is opened" {
+  move = `{"transfer":{"from":2,"to":3,"count":1}}`
+  (number, actions) = each(
+    (3774, List.filled(8, call)),
+    (3774, List.filled(7, call) + [move]),
+    (3774, List.filled(6, call) + [move, call]),
+    (3774, List.filled(6, call) + [move, move]),
+    (19, List.filled(4, call)),
+  )
+  expect title(open_saved("\{\"shift\":[\"rush\",{number}]}", actions)) == "Branch line, deal 1"
 }
 
 test "old best scores are shown, each beside its own shift" {

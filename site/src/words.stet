@@ -42,6 +42,7 @@ pub fn objection(reason: Objection) -> Text {
     :not_now => "This game is over."
     :nothing_to_call => "Every card has arrived."
     :track_full(track) => "Make room on {track_name(track)} before you call the next arrivals."
+    :yard_full => "Calling now would fill every track and jam the yard."
   }
 }
 
