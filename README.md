@@ -46,6 +46,7 @@ The brief leaves some things open, and these are the readings here. "Out" is awa
 - **The check behind the jam warning is exact.** It says yes just when the game would jam if the turns ran out now. That the page shows the warning, and what it says, are only tested.
 - **A hint really sends out its train before the next arrivals.** Played one at a time, each of its moves is accepted, and no card arrives and no train leaves until the last. Then the train that it names joins the departures before anything else happens, and if that move uses up the turns, the arrivals don't jam the yard. Nothing is proved of later turns. The search isn't trusted for this. Its answer is checked on every call, by playing it on a copy of the game, and what's proved is that the check passes just those lists of up to four moves that keep this promise.
 - **Replaying a saved game ends just where its actions lead** from its deal, and gives no game if one of them is refused. Only a shift is ever loaded, and never a lesson. Recording an action comes to the same as playing it, and dropping the last, as Undo does, goes back to just where the game stood.
+- **Just the same saved games open as in the first release.** Each keeps all of its actions, apart from a last call that today's rules refuse. That goes by first_release.stet, which has the old rule for a call. Reading the text, and that the deals haven't changed, are only tested.
 - **An action's scenes show just what it did.** They're its transfer, if it has one, and then each departure and arrival in order, with the right cards and tracks. They end where playing the action ends.
 
 The proofs stop at the page's vars and views. They take the deal as given, and the places on the board as plan.stet works them out. They say nothing about a call that panics.
@@ -64,7 +65,7 @@ It's all in site/src, with each file's tests and styles beside it.
 
 | Part | Files |
 |-|-|
-| The rules, which have no vars or views | card, yard, train, game, rulebook, hint, search, prospect, deal, lesson, notation, playthrough, roster |
+| The rules, which have no vars or views | card, yard, train, game, rulebook, first_release, hint, search, prospect, deal, lesson, notation, playthrough, roster |
 | Places, movement and wording, which have none either | plan, motion, words |
 | The page's state | session, playback, hand, keys, saves, screen, sound |
 | The board | board, scenery, stall, card_art, arrivals, route, traffic |

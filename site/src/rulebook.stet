@@ -174,10 +174,29 @@ pub proof fn bonus_changes_nothing(now: Position, early_turns: Int) {
 // A batch can't jam a yard that's all but empty.
 pub proof fn few_cards_never_jam(now: Position) {
   decreases (now.expected.size, now.tracks.sum(cards => cards.size))
+
   spec coming = if now.turns_left == 0 { batch_length(now) } else { 0 }
   claim if now.tracks.size == 8 and now.tracks.sum(cards => cards.size) + coming < 6 {
     not is_jammed(settled(now))
   }
 
   if next_event(now) is not none { few_cards_never_jam(advanced(now)) }
+}
+
+// Whether a card of the next batch is booked for this track, which is full and has no train ready.
+pub spec fn is_blocked(now: Position, track: Track) -> Bool {
+  now.tracks.size == 8
+    and now.tracks[track].size >= 6
+    and not is_ready(now.tracks[track])
+    and any i in 0..batch_length(now) { now.expected[i].track == track }
+}
+
+// Nothing that happens by itself makes room on such a track, so the yard jams when its card is due.
+pub proof fn stays_blocked(now: Position, track: Track) {
+  require is_blocked(now, track)
+  decreases (now.expected.size, now.tracks.sum(cards => cards.size))
+  claim is_blocked(settled(now), track) and settled(now).turns_left == now.turns_left
+  claim if now.turns_left == 0 { is_jammed(settled(now)) }
+
+  if next_event(now) is not none { stays_blocked(advanced(now), track) }
 }

@@ -2,7 +2,9 @@
 import json { Json }
 import storage
 import ./deal { Shift }
+import ./first_release
 import ./playthrough { Playthrough }
+import ./rulebook { replayed }
 
 // The best score with which each shift has been cleared.
 data Records { best: Map<Shift, Int> = Map() }
@@ -27,6 +29,22 @@ pub fn read_game(text: Str) -> Playthrough? {
 // The first release accepted an early call that filled the yard, and so ended the game. A game that
 // was saved like that opens as it stood before the call.
 fn playable_part(saved: Playthrough) -> Playthrough? {
+  claim if saved.setup.start() returns dealt {
+    start = dealt.position()
+    match result {
+      none => first_release.reached(start, saved.actions) is none
+      some(loaded) => first_release.reached(start, saved.actions) is not none
+        and loaded.setup == saved.setup
+        and replayed(start, loaded.actions) is not none
+        and if replayed(start, saved.actions) is none {
+          saved.actions == loaded.actions + [:call_early]
+        } else {
+          loaded.actions == saved.actions
+        }
+    }
+  }
+
+  proof first_release.differs_only_at_the_end(saved.setup.start().position(), saved.actions)
   if saved.replay() is not none { return saved }
   var earlier = copy saved
   if earlier.actions.pop() != :call_early { return none }
