@@ -1,4 +1,4 @@
-import test_tabs { css }
+import test_tabs { BrowserTab, css }
 import ./driver { advice, drawn, open_game, open_rush_hour, play, score, shunt }
 
 with test_tabs
@@ -58,6 +58,23 @@ test "a hint in rush hour puts its train on the departure board before any card 
   play(tab, "311 711 372")
   expect tab.texts(css(".departures .gone b")) == ["♣\u{FE0E} 1–2"]
   expect tab.texts(css(".timetable p")) == ["1 turn", "28 cards still to come"]
+}
+
+// Makes the moves that the hint's text lists.
+fn follow_hint(tab: BrowserTab) {
+  tab.click("Hint")
+  steps = advice(tab).cut_text(", move ").1 else panic("no hint is shown")
+  digits = steps.bytes.filter(it => it.is_digit()).map(it => Int(it - '0'))
+  for step in digits.chunks(3) { shunt(tab, step[1], step[2], step[0]) }
+}
+
+test "a hint doesn't fill more booked tracks than there are turns left to clear" {
+  tab = open_rush_hour(462, calls: 1)
+  expect tab.texts(css(".hint")) == ["Hint: 4 moves"]
+  follow_hint(tab)
+  expect tab.count(css(".departures .gone")) == 1
+  expect tab.texts(css(".timetable p")) == ["1 turn", "24 cards still to come"]
+  expect tab.count(css(".blocked")) <= 1
 }
 
 test "the page warns when the next arrivals would fill every track, and the help gives that rule" {
