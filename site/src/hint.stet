@@ -18,7 +18,8 @@ pub spec fn leads_to_train(tracks: [[Card]], moves: [Move]) -> Bool {
 }
 
 // Whether playing these moves, one action at a time, sends out this train. The game accepts each of
-// them, no card arrives and no train leaves until the last, and then this train goes first.
+// them, no card arrives and no train leaves until the last, and then this train goes first. After
+// that, there's still a way through the arrivals that were next.
 pub spec fn sends_out(now: Position, moves: [Move], promised: Train) -> Bool {
   move = moves.first() else return false
   if not permits(now, :transfer(move)) { return false }
@@ -34,6 +35,7 @@ pub spec fn sends_out(now: Position, moves: [Move], promised: Train) -> Bool {
     and first.departed == now.departed + [promised]
     and after.departed.get(now.departed.size) == promised
     and not rulebook.is_jammed(after)
+    and rulebook.gets_through(after, rulebook.later_cards(now))
 }
 
 // Makes these moves a hint, if they send out a train before the next arrivals and those arrivals

@@ -102,6 +102,7 @@ pub spec fn settled(now: Position) -> Position {
     result.turns_left == now.turns_left and result.expected == now.expected
   }
 
+  claim if result.expected.size == now.expected.size { result.turns_left == now.turns_left }
   claim now.expected.size - batch_length(now) <= result.expected.size <= now.expected.size
   claim result.departed.size >= now.departed.size
     and result.departed[..now.departed.size] == now.departed
@@ -130,6 +131,20 @@ pub spec fn is_jammed(now: Position) -> Bool {
 // Whether the yard would jam if the turns ran out with the cards as they stand.
 pub spec fn would_jam(now: Position) -> Bool {
   is_jammed(settled(Position { ..now, turns_left: 0 }))
+}
+
+// How many cards will still be to come once the next batch is in.
+pub spec fn later_cards(now: Position) -> Int { now.expected.size - batch_length(now) }
+
+// Whether some play from here, which may be none at all, lets cards in without a jam until only
+// `later` of them are still to come.
+pub spec fn gets_through(now: Position, later: Int) -> Bool {
+  decreases (now.expected.size, now.turns_left)
+
+  if is_jammed(now) { return false }
+  now.expected.size <= later or any action: Action {
+    permits(now, action) and gets_through(played(now, action), later)
+  }
 }
 
 // The position after each of these actions has been played in turn, if they're all permitted.
