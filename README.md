@@ -9,9 +9,8 @@ A patience game in a railway roundhouse, where the only way to move a run of car
 
 ## Open questions for the owner
 
-1. **May a hint lead to a lost game?** A hint is refused only if the arrivals straight after its last move would jam the yard. If it leaves a turn or more, there may be too few to make room. In Rush hour deal 462, call early once and follow the hint: its train leaves, and then every move jams. Undo gets the game back. About 1 hint in 80 did this in rush hour, 1 in 2,200 on the main line, and none on the branch line. The brief asks only that the train leaves. The other choice is to offer a hint only if the next arrivals can still be survived, which takes a longer search and gives fewer hints.
-2. **Can a call onto 44 cards ever be accepted?** The ticket on early calls has a case in which each of the four booked tracks has room for one card, and one of those cards completes a train. That can't happen, since a train is at most five cards long, and so a track's sixth card never completes one. In a real deal, a call onto 44 cards is therefore always refused. The code has no such shortcut: it plays the arrivals out, and accepts the call if a train leaves room, as one can in a made-up yard that has two cards booked for one track.
-3. **Is the saved game safe enough?** A browser that's killed can lose its last minute of moves, and if two tabs save within milliseconds, one move can be lost. There's no Redo, though holding U takes back the whole game, and a new deal can't be undone. A save that can't be read gives way to the first deal without a word. Each could be guarded, at the cost of more code or more questions for the player.
+1. **Can a call onto 44 cards ever be accepted?** The ticket on early calls has a case in which each of the four booked tracks has room for one card, and one of those cards completes a train. That can't happen, since a train is at most five cards long, and so a track's sixth card never completes one. In a real deal, a call onto 44 cards is therefore always refused. The code has no such shortcut: it plays the arrivals out, and accepts the call if a train leaves room, as one can in a made-up yard that has two cards booked for one track.
+2. **Is the saved game safe enough?** A browser that's killed can lose its last minute of moves, and if two tabs save within milliseconds, one move can be lost. There's no Redo, though holding U takes back the whole game, and a new deal can't be undone. A save that can't be read gives way to the first deal without a word. Each could be guarded, at the cost of more code or more questions for the player.
 
 ## How to play
 
@@ -21,7 +20,7 @@ Send out every train before the shed closes. **Teach me** starts three short les
 - **Trains.** A locomotive that's marked 1–3 leaves when it stands at a door, facing out, with wagons 1, 2 and 3 of its color behind it. Anything behind those rolls up to the door. Each wagon earns 20, and 10 more if it faces forward.
 - **Arrivals.** After every five or six turns, four cards come in, each where its dotted copy shows. If one finds its track full, or they leave every track full, the yard jams and you lose. The line under the board warns of both, unless it's showing something that you asked for. Calling them early earns 15 for each turn that you give up. That's refused, with the reason, just when they would jam the yard.
 - **Closing.** After the last arrivals, the clock counts down to closing. If you clear the shed, each turn to spare earns 5.
-- **Hints.** The button lights when four moves or fewer can send out a train before the next arrivals, or before closing, without a jam straight after the last move. Hints and Undo are free.
+- **Hints.** The button lights when four moves or fewer can send out a train before the next arrivals, or before closing, and leave a way through those arrivals. Either they come in straight after the last move without a jam, or some play in the turns that are left gets them in. That play isn't part of the hint, so a hint may leave a booked track full for you to clear. It's always one of the shortest such hints, and promises nothing about later batches or about winning. Hints and Undo are free.
 - **Keys.** Press a track's number once for each card, and then the number of the track to take them to. Escape puts them down, C calls early, H shows the hint and U undoes.
 
 There are three shifts, of 6, 9 and 12 trains, each with 99,999 numbered deals and a deal of the day. Deals are shuffled, so some may not be winnable. The browser keeps your game and your best winning scores. All its tabs share one game, and a tab that has fallen behind catches up in place of taking your move.
@@ -44,7 +43,8 @@ The brief leaves some things open, and these are the readings here. "Out" is awa
 - **The number of cards never changes,** counting those to come, those on the tracks and those that have left.
 - **A game is won just when every card has come and gone,** and jams just when a card that's due has no room, or every track is full. The shed closes only when the turns after the last arrivals have run out, and no game ends before a train that's ready has left. The score is the sum that's given above.
 - **The check behind the jam warning is exact.** It says yes just when the game would jam if the turns ran out now. That the page shows the warning, and what it says, are only tested.
-- **A hint really sends out its train before the next arrivals.** Played one at a time, each of its moves is accepted, and no card arrives and no train leaves until the last. Then the train that it names joins the departures before anything else happens, and if that move uses up the turns, the arrivals don't jam the yard. Nothing is proved of later turns. The search isn't trusted for this. Its answer is checked on every call, by playing it on a copy of the game, and what's proved is that the check passes just those lists of up to four moves that keep this promise.
+- **A hint really sends out its train before the next arrivals.** Played one at a time, each of its moves is accepted, and no card arrives and no train leaves until the last. Then the train that it names joins the departures before anything else happens.
+- **After a hint, you can still get through the arrivals that were next.** They come in without a jam, either at once or after some play that the rules allow. The search isn't trusted for either promise. Its answer is checked on every call, by playing it on a copy of the game, and what's proved is that the check passes just those lists of up to four moves that keep both.
 - **Replaying a saved game ends just where its actions lead** from its deal, and gives no game if one of them is refused. Only a shift is ever loaded, and never a lesson. Recording an action comes to the same as playing it, and dropping the last, as Undo does, goes back to just where the game stood.
 - **Just the same saved games open as in the first release.** Each keeps all of its actions, apart from a last call that today's rules refuse. That goes by first_release.stet, which has the old rule for a call. Reading the text, and that the deals haven't changed, are only tested.
 - **An action's scenes show just what it did.** They're its transfer, if it has one, and then each departure and arrival in order, with the right cards and tracks. They end where playing the action ends.
@@ -53,7 +53,7 @@ The proofs stop at the page's vars and views. They take the deal as given, and t
 
 ## What's only tested
 
-- That the search finds a hint whenever there is one, and one of the shortest. It has no limit at which it gives up. In small yards it's compared with trying every move, up to three moves deep. In real deals it's compared, four moves deep, with trying every first move, and it has to put back together trains that four random moves broke up.
+- That the search finds a hint whenever there is one, and one of the shortest. It has no limit at which it gives up. In small yards and in crowded ones, it's compared with trying every move, up to three moves deep. In real deals and crowded yards it's compared, four moves deep, with trying every first move, and it has to put back together trains that four random moves broke up.
 - That the search is quick, since the page waits for it. It usually looks at fewer than ten positions. The worst of 880,000 searches in real deals looked at 7,729, which took an eighth of a second as JavaScript. Tests hold it to a budget.
 - The deck and the shuffle, and that each particular card is kept through a whole game. A checksum pins all 99,999 deals of each shift, with its pace, and an old saved game of each is loaded in the page.
 - That the page hands the rules the action that the player chose, and shows what they answer. That includes the wording of a hint, and where the cards are drawn during a scene.
@@ -65,7 +65,7 @@ It's all in site/src, with each file's tests and styles beside it.
 
 | Part | Files |
 |-|-|
-| The rules, which have no vars or views | card, yard, train, game, rulebook, first_release, hint, search, prospect, deal, lesson, notation, playthrough, roster |
+| The rules, which have no vars or views | card, yard, train, game, rulebook, first_release, hint, outlook, search, prospect, deal, lesson, notation, playthrough, roster |
 | Places, movement and wording, which have none either | plan, motion, words |
 | The page's state | session, playback, hand, keys, saves, screen, sound |
 | The board | board, scenery, stall, card_art, arrivals, route, traffic |

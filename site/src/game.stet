@@ -75,8 +75,12 @@ pub fn Game.next_batch(self) -> [Booking] {
 }
 
 // The tracks that would have no room if the next batch came in now.
-pub fn Game.blocked_tracks(self) -> List<Track> {
-  @next_batch().filter(booking => @yard.room(booking.track) == 0).map(booking => booking.track)
+pub fn Game.blocked_tracks(self) -> List<Track> { blocked_tracks(@yard, @next_batch()) }
+
+pub fn blocked_tracks(shed: Yard, batch: [Booking]) -> List<Track> {
+  List
+    .filled_by(track_count, i => Track(i))
+    .filter(track => shed.room(track) == 0 and batch.any(booking => booking.track == track))
 }
 
 // What has to happen before the player can go on.

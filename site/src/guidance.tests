@@ -77,6 +77,12 @@ test "a hint doesn't fill more booked tracks than there are turns left to clear"
   expect tab.count(css(".blocked")) <= 1
 }
 
+test "the button counts the moves of a safe hint, or says that there's none" {
+  (number, calls, label) =
+    each((608, 4, "Hint: 4 moves"), (691, 3, "No hint"), (19, 3, "Hint: 2 moves"))
+  expect open_rush_hour(number, calls: calls).texts(css(".hint")) == [label]
+}
+
 test "the page warns when the next arrivals would fill every track, and the help gives that rule" {
   tab = open_rush_hour(3774, calls: 6)
   expect advice(tab)

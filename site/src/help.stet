@@ -41,7 +41,7 @@ pub view Help(on.close) {
 
     <h3>"Take a hint"</h3>
     <p>
-      "The hint lights up when it has found four moves or fewer that send out a train before the next arrivals. It doesn't look further ahead than that."
+      "The hint lights up when it has found four moves or fewer that send out a train before the next arrivals, and leave you a way to get those cards in without a jam. You may still have to make room for them yourself. It doesn't look further ahead than that."
     </p>
 
     <div class="wide-only">

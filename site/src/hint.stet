@@ -1,6 +1,7 @@
 // What a hint promises. Only `check` can make one, so the search needs no trust.
 import ./card { Card }
 import ./game { Game }
+import ./outlook
 import ./rulebook { Position, acted, advanced, permits, played }
 import ./train { Train, is_ready, ready_on }
 import ./yard { Move, Track }
@@ -38,8 +39,8 @@ pub spec fn sends_out(now: Position, moves: [Move], promised: Train) -> Bool {
     and rulebook.gets_through(after, rulebook.later_cards(now))
 }
 
-// Makes these moves a hint, if they send out a train before the next arrivals and those arrivals
-// don't then jam the yard.
+// Makes these moves a hint, if they send out a train before the next arrivals and leave a way
+// through those arrivals.
 pub fn check(start: Game, moves: [Move]) -> Hint? {
   claim if result is some(found) {
     found.moves == moves
@@ -78,12 +79,15 @@ fn rehearse(take trial: Game, moves: [Move]) -> Train? {
   }
 
   leaving = ready_on(trial.yard.tracks[try trial.yard.ready_track()])
+  later = trial.expected.size - trial.next_batch().size
   trial.settle()
-  if trial.ending() == :jammed { none } else { leaving }
+  if outlook.gets_through(trial, later) { leaving } else { none }
 }
 
-// The train that's about to leave, unless the yard will jam after it has gone.
+// The train that's about to leave, unless there's no way through the next arrivals once it has
+// gone.
 spec fn leaves_safely(now: Position) -> Train? {
   some(:departure(track)) = rulebook.next_event(now) else return none
-  if rulebook.is_jammed(rulebook.settled(now)) { none } else { train.train_of(now.tracks[track]) }
+  if not rulebook.gets_through(rulebook.settled(now), rulebook.later_cards(now)) { return none }
+  train.train_of(now.tracks[track])
 }

@@ -25,6 +25,7 @@ fn Prospect.fits(self, turns: Int) -> Bool {
 
 // Whether the train could still be ready in time, if this were the first of that many moves.
 pub fn Prospect.can_afford(self, shed: Yard, move: Move, turns: Int) -> Bool {
+  if not @fits(turns) { return false }
   (from, to) = (open_end(shed, move.from), open_end(shed, move.to))
   couples = @lacking.any(it => it.has(from) and it.has(to))
   if couples and @lacking.size == 1 { return true }
@@ -34,6 +35,11 @@ pub fn Prospect.can_afford(self, shed: Yard, move: Move, turns: Int) -> Bool {
   if @closed.has(Gap { ..from, behind: from.behind - move.count }) { closed -= 1 }
   if not couples and @lacking.any(it => it.has(from) or it.has(to)) { closed += 1 }
   closed < turns - 1
+}
+
+// Whether one of the ends that have to be brought together is on this track.
+pub fn Prospect.draws_on(self, track: Track) -> Bool {
+  @lacking.any(it => it.front.track == track or it.back.track == track)
 }
 
 fn Coupling.has(self, gap: Gap) -> Bool { @front == gap or @back == gap }

@@ -4,6 +4,7 @@ import ./card { Card, Kind, Load, Number }
 import ./deal { DealNumber, Shift }
 import ./game { Pace }
 import ./notation { bookings_of, yard_of }
+import ./outlook
 import ./yard { Track }
 
 fn game_of(tracks: [Str], expected: Str, turns: game.Turns) -> Game {
@@ -95,6 +96,52 @@ test "following a hint in a real deal sends out its train before any card arrive
   }
 }
 
+fn rush_hour(number: DealNumber, calls: Int) -> Game {
+  var played = deal.deal(:rush, number)
+  for _ in 0..calls { played.play(:call_early) }
+  played
+}
+
+// The slow and obvious way to tell whether the batch can come in, which tries every move to the
+// end.
+fn can_survive(now: Game, waiting: Int) -> Bool {
+  if now.ending() == :jammed { return false }
+  if now.expected.size < waiting { return true }
+  allowed_moves(now.yard).any(move => {
+    var next = copy now
+    next.play(:transfer(move))
+    can_survive(next, waiting)
+  })
+}
+
+fn after_moves(start: Game, moves: [Move]) -> Game {
+  var played = copy start
+  for move in moves { played.play(:transfer(move)) }
+  played
+}
+
+test "a hint that loses the game gives way to a safe one, even a longer one, or to none" {
+  (number, calls, length) =
+    each((462, 1, some(4)), (608, 4, some(4)), (691, 3, none), (19, 3, some(2)))
+  start = rush_hour(number, calls)
+  found = find_hint(start)
+  expect found.map(it => it.moves.size) == length
+  if found is some(safe) {
+    expect can_survive(after_moves(start, safe.moves), start.expected.size)
+  }
+}
+
+test "of two ways to the same train, only the one that leaves time to make room is a hint" {
+  start = rush_hour(462, 1)
+  finish: List<Move> = [Move { from: 6, to: 0, count: 1 }, Move { from: 1, to: 0, count: 2 }]
+  safe: List<Move> = [Move { from: 0, to: 4, count: 3 }, Move { from: 1, to: 5, count: 2 }] + finish
+  fatal: List<Move> =
+    [Move { from: 0, to: 2, count: 3 }, Move { from: 1, to: 3, count: 2 }] + finish
+  expect after_moves(start, fatal).departed.size == 1
+  expect check(start, safe) is not none and check(start, fatal) is none
+  expect find_hint(start) is some(found) and found.moves[..2] != fatal[..2]
+}
+
 // The search once gave up here, and the page said "No hint".
 test "a hint is found for a train that's buried in rush hour" {
   var played = deal.deal(:rush, 46766)
@@ -130,7 +177,11 @@ fn shortest_by_first_moves(start: Game) -> Int? {
       next.act(:transfer(move))
       if next.yard.ready_track() is not none {
         next.settle()
-        return if next.ending() == :jammed { none } else { 1 }
+        return if outlook.gets_through(next, start.expected.size - start.next_batch().size) {
+          1
+        } else {
+          none
+        }
       }
 
       var search = Search { yard: next.yard }
@@ -192,7 +243,7 @@ test "a train that was broken up by four moves is put together again" (
       move = rng.choice(allowed_moves(shed).filter(it => is_near_train(shed, it))) else break
       shed.transfer(move)
       if shed.ready_track() is not none { continue }
-      expect candidates(shed, made).has(Move { ..move, from: move.to, to: move.from })
+      expect candidates(shed, made, [], made).has(Move { ..move, from: move.to, to: move.from })
       expect find_hint(Game(shed, [], Pace { interval: made, closing: made })) is not none
     }
   }
@@ -203,6 +254,68 @@ fn is_near_train(shed: Yard, move: Move) -> Bool {
   source = shed.tracks[move.from]
   source[source.size - move.count..].any(it => it.livery == :red)
     or shed.tracks[move.to].last()?.livery == :red
+}
+
+// A yard whose nearest train is from one to four moves away, and some of whose fullest tracks are
+// booked.
+fn crowded_game(number: DealNumber, turns: game.Turns) -> Game {
+  var rng = random.new(number)
+  (dealt, distance) = (deal.deal(:rush, number), rng.between(1, min(turns, 4)))
+  loop {
+    var shed = yard_with_train(dealt, rng.between(26, 39), edit rng)
+    for _ in 0..distance {
+      shed.transfer(
+        rng.choice(allowed_moves(shed).filter(it => is_near_train(shed, it))) else break
+      )
+    }
+
+    if shed.ready_track() is not none or not prospects(shed, distance - 1).is_empty() { continue }
+    fullest = List.filled_by(8, i => Track(i)).sorted_by(it => shed.room(it))[rng.below(4)..].list()
+    batch = List.filled_by(4, i => Booking { ..dealt.expected[i], track: fullest[i] })
+    return Game(shed, batch, Pace { interval: turns, closing: 9 })
+  }
+}
+
+// Whether there's a hint of just this many moves, by the ticket's words and by trying every move.
+fn has_hint_of(length: Int, now: Game, waiting: Int) -> Bool {
+  allowed_moves(now.yard).any(move => {
+    var next = copy now
+    next.act(:transfer(move))
+    if next.yard.ready_track() is none {
+      return length > 1 and has_hint_of(length - 1, next, waiting)
+    }
+
+    next.settle()
+    length == 1 and can_survive(next, waiting)
+  })
+}
+
+test "in a crowded yard, the hint is as short as any that trying every move finds and survives" {
+  set_time_limit(120s)
+  (turns, deals) = each((2, 100), (3, 60))
+  var lengths = Set<Int?>()
+  for number in 1..=deals {
+    start = crowded_game(number, turns)
+    length = find_hint(start).map(it => it.moves.size)
+    expect length == List.filled_by(turns, i => i + 1).first_where(it => has_hint_of(it, start, 4))
+    lengths.add(length)
+  }
+
+  expect lengths.size == turns + 1
+}
+
+test "in a crowded yard, no first move leads to a hint that the search misses, or to a shorter one" {
+  set_time_limit(120s)
+  turns = each(4, 5)
+  var lengths = Set<Int?>()
+  for number in 1..=60 {
+    start = crowded_game(number, turns)
+    length = find_hint(start).map(it => it.moves.size)
+    expect length == shortest_by_first_moves(start)
+    lengths.add(length)
+  }
+
+  expect lengths.size == 5
 }
 
 // The page waits for the search after every move.
@@ -237,6 +350,32 @@ test "the search is still short when there are many ways to a train, and each en
     4,
   )
   expect find_hint(crowded) is none and work_for(crowded) <= 10_000
+}
+
+// The red train is two moves away, but three booked tracks are full. A search that counts on having
+// all four turns for the train looks at 74,000 positions here.
+test "the search is still short when making room takes the turns that a train would need" {
+  crowded = game_of(
+    [
+      "<rL2 r1> <b1 <r1",
+      "g2> g1> yL4> yL3> <r2 y1>",
+      "y1>",
+      "<rL4 <b2 <bL3 <bL4 g1> y3>",
+      "<b2 <y3 <y1",
+      "<r1 <r2",
+      "r3> <b2 r2> <r4 b1> <g2",
+      "b1> <y2 <b4 g3>",
+    ],
+    "2:<y2 3:<g1 4:<b3 7:<g4",
+    4,
+  )
+  expect find_hint(crowded) is none and work_for(crowded) <= 1000
+}
+
+test "the search is short in crowded yards whose fullest tracks are booked" {
+  set_time_limit(120s)
+  turns = each(3, 4, 5)
+  for number in 1..=100 { expect work_for(crowded_game(number, turns)) <= 10_000 }
 }
 
 // This hint took the longest to find in those positions.
