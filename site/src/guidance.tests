@@ -1,5 +1,5 @@
 import test_tabs { BrowserTab, css }
-import ./driver { advice, drawn, open_game, open_rush_hour, play, score, shunt }
+import ./driver { advice, card, drawn, open_game, open_rush_hour, play, score, shunt }
 
 with test_tabs
 
@@ -91,4 +91,22 @@ test "the page warns when the next arrivals would fill every track, and the help
   expect tab.texts(css(".ending h2")) == ["The yard is jammed"]
   tab.click("Rules")
   expect tab.texts(css(".help p")).any(it => it.contains("or they fill every track, the yard jams"))
+}
+
+const no_room_on_2 =
+  "There's no room for the next arrival on track 2. Make some, or the yard will jam."
+
+fn lines(tab: BrowserTab) -> List<Text> { tab.texts(css(".guidance p")) }
+
+test "the warning stays up beside a hint, and beside a card in hand" {
+  tab = open_rush_hour(19, calls: 3)
+  expect lines(tab) == [no_room_on_2]
+  tab.click("Hint")
+  expect lines(tab) == [
+    no_room_on_2,
+    "To send out the green 1–2 train, move 2 cards from track 3 to 4, then 1 card from track 1 to 3.",
+  ]
+  tab.click("Hint")
+  tab.click(card(2, 6))
+  expect lines(tab) == [no_room_on_2, "1 card from track 2. Now choose another track."]
 }
