@@ -1,5 +1,7 @@
+import random
 import test_tabs { BrowserTab, css }
 import ./driver { advice, card, drawn, open_game, open_rush_hour, play, score, shunt }
+import ./saves
 
 with test_tabs
 
@@ -109,4 +111,46 @@ test "the warning stays up beside a hint, and beside a card in hand" {
   tab.click("Hint")
   tab.click(card(2, 6))
   expect lines(tab) == [no_room_on_2, "1 card from track 2. Now choose another track."]
+}
+
+test "whatever the player presses, the page warns just when a game that's still on would jam" {
+  set_time_limit(240s)
+  (number, calls) = each((19, 3), (3774, 6), (73357, 5))
+  tab = open_rush_hour(number, calls: calls)
+  var rng = random.new(number)
+  presses = ["1", "2", "3", "4", "5", "6", "7", "8", "c", "h", "u", "escape"]
+  for _ in 0..50 {
+    tab.press(presses[rng.below(presses.size)])
+    saved = saves.read_game(tab.stored(:local, "turntable.game") else "")
+    now = saved?.replay() else panic("the game wasn't saved")
+    expect advice(tab).contains("or the yard will jam")
+      == (now.ending() is none and now.would_jam())
+  }
+}
+
+// Deal 73357 has about the longest texts that there are: a hint of four moves, and four full
+// tracks.
+test "the board stays put whatever is said under it, and all of that can be read" {
+  set_time_limit(240s)
+  (number, calls) = each((19, 3), (73357, 5))
+  tab = open_rush_hour(number, calls: calls - 1)
+  for (width, height) in [
+    (360, 640), (390, 844), (320, 568), (640, 360), (844, 390), (800, 600), (1280, 800),
+  ] {
+    tab.resize(width, height)
+    board = tab.bounding_box(css("#board"))
+
+    // That's the call that brings the warning, a card in hand, a refusal, the hint, and back again.
+    for key in ["c", "2", "c", "h", "u"] {
+      tab.press(key)
+      expect tab.bounding_box(css("#board")) == board
+      var top = board.y + board.height
+      for box in tab.bounding_boxes(css(".guidance p")) {
+        expect box.y >= top - 0.5 and box.x >= 0.0 and box.x + box.width <= F64(width)
+        top = box.y + box.height
+      }
+
+      expect top <= F64(height)
+    }
+  }
 }
