@@ -18,7 +18,7 @@ Send out every train before the shed closes. **Teach me** starts three short les
 
 - **Move.** Pick a card and then another track, or drag it there. The cards between it and the turntable go too. They land in reverse order, each facing the other way. The table holds four cards, and a track holds six.
 - **Trains.** A locomotive that's marked 1–3 leaves when it stands at a door, facing out, with wagons 1, 2 and 3 of its color behind it. Anything behind those rolls up to the door. Each wagon earns 20, and 10 more if it faces forward.
-- **Arrivals.** After every five or six turns, four cards come in, each where its dotted copy shows. If one finds its track full, or they leave every track full, the yard jams and you lose. The line under the board warns of both, unless it's showing something that you asked for. Calling them early earns 15 for each turn that you give up. That's refused, with the reason, just when they would jam the yard.
+- **Arrivals.** After every five or six turns, four cards come in, each where its dotted copy shows. If one finds its track full, or they leave every track full, the yard jams and you lose. A line under the board warns of both for as long as the game is on, along with anything that's said about a held card, a hint, a refusal or a lesson. There's always room for the two, so the board never moves. Calling them early earns 15 for each turn that you give up. That's refused, with the reason, just when they would jam the yard.
 - **Closing.** After the last arrivals, the clock counts down to closing. If you clear the shed, each turn to spare earns 5.
 - **Hints.** The button lights when four moves or fewer can send out a train before the next arrivals, or before closing, and leave a way through those arrivals. Either they come in straight after the last move without a jam, or some play in the turns that are left gets them in. That play isn't part of the hint, so a hint may leave a booked track full for you to clear. It's always one of the shortest such hints, and promises nothing about later batches or about winning. Hints and Undo are free.
 - **Keys.** Press a track's number once for each card, and then the number of the track to take them to. Escape puts them down, C calls early, H shows the hint and U undoes.
@@ -77,4 +77,4 @@ Of Stet's parts, the page uses the look, icons, dialog, shortcuts and extra/sort
 
 - extra/sortable's lists, which move one `<li>` at a time, and not a run of cards in an SVG.
 - extra/undo, whose history isn't saved. Here Undo drops the last saved action, so it works after a reload.
-- toasts and tooltips. One line under the board says what's going on, without covering a card or needing a pointer.
+- toasts and tooltips. The box under the board says what's going on, without covering a card or needing a pointer.

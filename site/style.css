@@ -64,7 +64,7 @@ dialog h2 { color: var(--brass); font: 700 1.7rem var(--font-heading); }
     grid-template:
       "masthead score" auto
       "timetable timetable" auto
-      "stage stage" minmax(24rem, calc(100svh - 13.2rem))
+      "stage stage" minmax(22rem, calc(100svh - 14.5rem))
       "guidance guidance" auto
       "tools tools" auto
       "departures departures" auto
@@ -78,7 +78,7 @@ dialog h2 { color: var(--brass); font: 700 1.7rem var(--font-heading); }
   .masthead h1 { font-size: 1.25rem; }
   .masthead p { margin: 0; font-size: 0.8rem; }
   .stage { padding: 0; }
-  .game > .guidance { margin: 0; padding-inline: 0.5rem; border-radius: 0; font-size: 0.85rem; }
+  .game > .guidance { margin: 0; padding-inline: 0.5rem; border-radius: 0; font-size: 0.8rem; }
 
   .score { grid-area: score; }
   .timetable { grid-area: timetable; }

@@ -21,7 +21,10 @@ pub fn shunt(tab: BrowserTab, from: Int, to: Int, count: Int) {
   tab.click(track(to))
 }
 
-pub fn advice(tab: BrowserTab) -> Text { tab.texts(css(".guidance p")).join("") }
+// What's said under the board.
+pub fn lines(tab: BrowserTab) -> List<Text> { tab.texts(css(".guidance p")) }
+
+pub fn advice(tab: BrowserTab) -> Text { lines(tab).join("") }
 
 // The cards that are drawn, as notation.stet writes them. This goes by the drawings themselves: the
 // color, the printed number, and the way that the card is turned.

@@ -1,8 +1,6 @@
 .guidance {
-  display: flex;
+  display: grid;
   align-items: center;
-  justify-content: center;
-  gap: 0.8rem;
   min-height: 2.9rem;
   margin: 0;
   padding: 0.2rem 1rem;
@@ -12,6 +10,20 @@
   text-align: center;
 }
 
+/* An unseen copy of the longest warning and the longest hint keeps room for both, at any width and
+   in any font. So what's said here never changes this box's height, and never moves the board. */
+.guidance::before {
+  content:
+    "There's no room for the next arrival on track 8 or track 8 or track 8 or track 8. Make some, or the yard will jam.\A"
+    "To send out the green 1–4 train, move 4 cards from track 8 to 8, then 4 cards from track 8 to 8, then 4 cards from track 8 to 8, then 4 cards from track 8 to 8.";
+  white-space: pre-line;
+  visibility: hidden;
+}
+
+.guidance::before, .contents { grid-area: 1 / 1; }
+.contents { display: flex; align-items: center; justify-content: center; gap: 0.8rem; }
+
 p { margin: 0; }
 button { flex: none; }
+.warning { color: var(--brass); }
 .complaint { color: var(--stop); }

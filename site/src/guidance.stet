@@ -1,18 +1,30 @@
-// The line under the board, which says what to do next.
+// The lines under the board, which warn of a jam and say what to do next.
 import ./lesson
 import ./session
 import ./words
 
+live is_jam_coming = session.shown.ending() is none and session.shown.would_jam()
+
 pub view Guidance() {
   <div class="guidance">
-    <p class.complaint={session.complaint is not none} role="status">{next_step()}</p>
-    if session.is_newcomer {
-      <button class="primary small" on.click={session.start(:lesson(:turning))}>"Teach me"</button>
-    }
+    <div class="contents">
+      <div role="status" aria-atomic="false">
+        if @is_jam_coming { <p class="warning">{words.jam_warning(session.shown)}</p> }
+        if next_step() is some(step) {
+          <p class.complaint={session.complaint is not none}>{step}</p>
+        }
+      </div>
+      if session.is_newcomer {
+        <button class="primary small" on.click={session.start(:lesson(:turning))}>
+          "Teach me"
+        </button>
+      }
+    </div>
   </div>
 }
 
-fn next_step() -> Text {
+// Returns none if there's nothing to add to the warning.
+fn next_step() -> Text? {
   if session.complaint is some(complaint) { return complaint }
   if session.shown.ending() is some(ending) { return words.ending_title(ending) }
   if session.shown_hint is some(hint) { return words.hint_steps(hint) }
@@ -21,7 +33,7 @@ fn next_step() -> Text {
     return "{run.count.with_noun("card", "cards")} from {words.track_name(run.track)}. Now choose another track."
   }
 
-  if session.shown.would_jam() { return words.jam_warning(session.shown) }
+  if @is_jam_coming { return none }
   if session.news is some(news) { return news }
   if session.story.actions.is_empty() {
     return "Move a locomotive to a door, facing out, with its wagons behind it in order."

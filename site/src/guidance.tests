@@ -1,6 +1,6 @@
 import random
 import test_tabs { BrowserTab, css }
-import ./driver { advice, card, drawn, open_game, open_rush_hour, play, score, shunt }
+import ./driver { advice, card, drawn, lines, open_game, open_rush_hour, play, score, shunt }
 import ./saves
 
 with test_tabs
@@ -91,14 +91,13 @@ test "the page warns when the next arrivals would fill every track, and the help
     == "The next arrivals would fill every track. Make up a train, or the yard will jam."
   play(tab, "341 631 461 341 431")
   expect tab.texts(css(".ending h2")) == ["The yard is jammed"]
+  expect lines(tab) == ["The yard is jammed"]
   tab.click("Rules")
   expect tab.texts(css(".help p")).any(it => it.contains("or they fill every track, the yard jams"))
 }
 
 const no_room_on_2 =
   "There's no room for the next arrival on track 2. Make some, or the yard will jam."
-
-fn lines(tab: BrowserTab) -> List<Text> { tab.texts(css(".guidance p")) }
 
 test "the warning stays up beside a hint, and beside a card in hand" {
   tab = open_rush_hour(19, calls: 3)

@@ -1,5 +1,5 @@
 import test_tabs { BrowserTab, css }
-import ./driver { advice, card, drawn, on_track, open_game, open_rush_hour, score, shunt, track }
+import ./driver { card, drawn, lines, on_track, open_game, open_rush_hour, score, shunt, track }
 
 with test_tabs
 
@@ -60,10 +60,10 @@ test "a full track that has a booking is marked, and stops an early call" {
   expect tab.count(css(".blocked")) == 0
   shunt(tab, 4, 3, 2)
   expect tab.count(css("#track-3 .blocked")) == 1
-  expect advice(tab)
-    == "There's no room for the next arrival on track 3. Make some, or the yard will jam."
+  warning = "There's no room for the next arrival on track 3. Make some, or the yard will jam."
+  expect lines(tab) == [warning]
   tab.click("Call early")
-  expect advice(tab) == "Make room on track 3 before you call the next arrivals."
+  expect lines(tab) == [warning, "Make room on track 3 before you call the next arrivals."]
   expect score(tab) == "0"
 }
 
@@ -72,7 +72,10 @@ test "an early call that would fill every track is refused, and changes nothing"
   saved = tab.stored(:local, "turntable.game")
   if each(false, true) { tab.press("c") } else { tab.click("Call early") }
   expect score(tab) == "450" and clock(tab)[1..] == ["5 turns", "4 cards still to come"]
-  expect advice(tab) == "Calling now would fill every track and jam the yard."
+  expect lines(tab) == [
+    "The next arrivals would fill every track. Make up a train, or the yard will jam.",
+    "Calling now would fill every track and jam the yard.",
+  ]
   expect tab.stored(:local, "turntable.game") == saved
   tab.click("Undo")
   expect score(tab) == "375"
