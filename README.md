@@ -7,10 +7,9 @@ A patience game in a railway roundhouse, where the only way to move a run of car
     stet prove
     stet release        # writes the site to site/dist
 
-## Open questions for the owner
+## An open question for the owner
 
-1. **Can a call onto 44 cards ever be accepted?** The ticket on early calls has a case in which each of the four booked tracks has room for one card, and one of those cards completes a train. That can't happen, since a train is at most five cards long, and so a track's sixth card never completes one. In a real deal, a call onto 44 cards is therefore always refused. The code has no such shortcut: it plays the arrivals out, and accepts the call if a train leaves room, as one can in a made-up yard that has two cards booked for one track.
-2. **Is the saved game safe enough?** A browser that's killed can lose its last minute of moves, and if two tabs save within milliseconds, one move can be lost. There's no Redo, though holding U takes back the whole game, and a new deal can't be undone. A save that can't be read gives way to the first deal without a word. Each could be guarded, at the cost of more code or more questions for the player.
+**Can a call onto 44 cards ever be accepted?** The ticket on early calls has a case in which each of the four booked tracks has room for one card, and one of those cards completes a train. That can't happen, since a train is at most five cards long, and so a track's sixth card never completes one. In a real deal, a call onto 44 cards is therefore always refused. The code has no such shortcut: it plays the arrivals out, and accepts the call if a train leaves room, as one can in a made-up yard that has two cards booked for one track.
 
 ## How to play
 
@@ -25,7 +24,9 @@ Send out every train before the shed closes. **Teach me** starts three short les
 
 There are three shifts, of 6, 9 and 12 trains, each with 99,999 numbered deals and a deal of the day. Deals are shuffled, so some may not be winnable. The browser keeps your game and your best winning scores. All its tabs share one game, and a tab that has fallen behind catches up in place of taking your move.
 
-A game that was saved after an early call had filled the yard, which the first release allowed, opens as it stood just before that call. Any other save that breaks the rules can't be read.
+A game that was saved after an early call had filled the yard, which the first release allowed, opens as it stood just before that call. Any other save that breaks the rules can't be read. The page then starts Branch line deal 1, and says so under the board until you do something.
+
+Saving has a limit: a browser that's killed, or two tabs that save at the same instant, can lose the latest moves. There's no Redo, and a new deal can't be taken back.
 
 The brief leaves some things open, and these are the readings here. "Out" is away from the turntable, toward a track's own door. Any run may go on any track that has room. Only the locomotive's facing decides whether a train leaves. A train that's made on the last turn leaves before the arrivals.
 
@@ -54,7 +55,7 @@ The proofs stop at the page's vars and views. They take the deal as given, and t
 ## What's only tested
 
 - That the search finds a hint whenever there is one, and one of the shortest. It has no limit at which it gives up. In small yards and in crowded ones, it's compared with trying every move, up to three moves deep. In real deals and crowded yards it's compared, four moves deep, with trying every first move, and it has to put back together trains that four random moves broke up.
-- That the search is quick, since the page waits for it. It usually looks at fewer than ten positions. The worst of 880,000 searches in real deals looked at 7,729, which took an eighth of a second as JavaScript. Tests hold it to a budget.
+- That the search is quick, since the page waits for it. It usually looks at fewer than ten positions. The worst of 1.3 million searches in real deals, played into crowded yards, looked at about 7,000, which took a sixth of a second as JavaScript. Tests hold it to a budget.
 - The deck and the shuffle, and that each particular card is kept through a whole game. A checksum pins all 99,999 deals of each shift, with its pace, and an old saved game of each is loaded in the page.
 - That the page hands the rules the action that the player chose, and shows what they answer. That includes the wording of a hint, and where the cards are drawn during a scene.
 - All else that the page shows and does: previews, dragging, keys, lessons, the browser's storage, best scores and the layout on a phone. The sound's switch is tested, but not the sounds.

@@ -38,7 +38,7 @@ view Page() {
       </div>
       <Departures shown={session.shown}/>
       <Score shown={session.shown}/>
-      <div class="menu">
+      <div class="menu" role="presentation" on.click={session.note_activity()}>
         if session.story.setup is :lesson(_) {
           <button on.click={session.leave_lesson()}>"Leave the lesson"</button>
         } else {

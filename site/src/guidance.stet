@@ -26,6 +26,7 @@ pub view Guidance() {
 // Returns none if there's nothing to add to the warning.
 fn next_step() -> Text? {
   if session.complaint is some(complaint) { return complaint }
+  if session.is_save_lost { return words.unreadable_save }
   if session.shown.ending() is some(ending) { return words.ending_title(ending) }
   if session.shown_hint is some(hint) { return words.hint_steps(hint) }
   if session.story.setup is :lesson(taught) { return lesson.brief(taught) }

@@ -1,7 +1,7 @@
 // Games as the first release saved them. The page runs as JavaScript, so these also check that it
 // shuffles as the other tests do. Don't update one that fails, since people hold games like it.
 import test_tabs { BrowserTab, css }
-import ./driver { on_track, open_game, play, score, title }
+import ./driver { advice, on_track, open_game, play, score, title }
 
 with test_tabs
 
@@ -78,6 +78,8 @@ test "an old game that ended in a call which filled the yard opens as it stood b
   tab = open_saved(`{"shift":["rush",3774]}`, [call; 7])
   expect title(tab) == "Rush hour, deal 3774" and score(tab) == "450"
   expect clock(tab) == ["5 turns", "4 cards still to come"]
+  expect advice(tab)
+    == "The next arrivals would fill every track. Make up a train, or the yard will jam."
   before = tracks(tab)
   play(tab, "341")
   tab.reload()

@@ -40,6 +40,10 @@ pub var aim: Track? = none
 // Why the player's last try didn't work.
 pub var complaint: Text? = none
 
+// Whether the player has done anything since the page opened.
+var has_acted = false
+pub live is_save_lost = @is_newcomer and @saved.is_unreadable and not @has_acted
+
 // What followed from the last action.
 pub var news: Text? = none
 
@@ -63,7 +67,11 @@ fn move_to(track: Track?) -> Move? {
 
 pub fn aim_at(track: Track?) { @aim = track }
 
+pub fn note_activity() { @has_acted = true }
+
+// Whatever the player does to the game begins with this.
 pub fn let_go() {
+  note_activity()
   @held = none
   @complaint = none
 }

@@ -4,6 +4,8 @@ import ./driver { advice, card, on_track, open_game, play, score, title }
 with test_tabs
 
 const to_a_jam = "232 432 671 761 671 761"
+const opening = "Move a locomotive to a door, facing out, with its wagons behind it in order."
+const unreadable = "Your saved game couldn't be read, so this is a new one."
 
 test "a game is still there after a reload, and can still be undone" {
   tab = open_game()
@@ -23,7 +25,48 @@ test "a saved game that's damaged or breaks the rules isn't loaded" {
     tab.store(:local, "turntable.game", bad)
     tab.reload()
     expect on_track(tab, 1) == "<r1 b2>" and title(tab) == "Branch line, deal 1"
+    expect advice(tab) == unreadable
   }
+}
+
+fn open_garbage() -> BrowserTab {
+  tab = open_game()
+  tab.store(:local, "turntable.game", "garbage")
+  tab.reload()
+  tab
+}
+
+test "the page says that a save couldn't be read, but not after a move, nor on a first visit" {
+  expect advice(open_game()) == opening
+  tab = open_garbage()
+  expect title(tab) == "Branch line, deal 1" and advice(tab) == unreadable
+  play(tab, "152")
+  expect advice(tab) == "Pick a card. It moves with all those between it and the turntable."
+  tab.reload()
+  expect advice(tab) == "Pick a card. It moves with all those between it and the turntable."
+}
+
+test "word of an unreadable save goes once the player does anything, even if nothing is saved" {
+  set_time_limit(120s)
+  tab = open_garbage()
+  ways: List<(Text, Text)> = [
+    (card(1, 2), card(1, 2)),
+    ("Hint", "Hint"),
+    ("Teach me", "Leave the lesson"),
+    ("Rules", "Back to the game"),
+  ]
+  (there, back) = ways[each(0..ways.size)]
+  tab.click(there)
+  tab.click(back)
+  expect advice(tab) == opening
+}
+
+test "a tab that has read its game keeps it, and doesn't call it lost, if the save is then damaged" {
+  tab = open_game()
+  play(tab, "152")
+  tab.reload()
+  tab.store(:local, "turntable.game", "garbage")
+  expect on_track(tab, 5) == "r2> <b2 r1>" and advice(tab) != unreadable
 }
 
 test "a move in another tab shows here, and puts down what was held" {

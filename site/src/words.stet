@@ -47,6 +47,7 @@ pub fn objection(reason: Objection) -> Text {
 }
 
 pub const out_of_date = "The game had moved on in another tab. This is how it stands now."
+pub const unreadable_save = "Your saved game couldn't be read, so this is a new one."
 
 // What to do about a game that would jam as it stands. Clearing one track is no use if the arrivals
 // would fill them all.
