@@ -151,6 +151,13 @@ fn Game.is_players_turn(self) -> Bool { @due() is none and @ending() is none }
 pub fn Game.objection_to_calling(self) -> Objection? {
   claim (result is none) == rulebook.permits(@position(), :call_early)
 
+  // A track is named only if it's booked and full, and the whole yard only if there's no such
+  // track.
+  claim if result is some(:track_full(track)) { rulebook.is_blocked(@position(), track) }
+  claim if result == :yard_full {
+    @next_batch().all(it => rulebook.has_room(@position(), it.track))
+  }
+
   if not @is_players_turn() { return :not_now }
   if @expected.is_empty() { return :nothing_to_call }
   if not @would_jam() { return none }
