@@ -40,10 +40,12 @@ fn Search.explore(edit self, start: Game, turns: Int) -> Bool {
   if spare < 0 { return false }
 
   // With no turn to spare, a hint that fills a booked track has to clear one too, so try that last.
-  hopeful = candidates(@yard, turns, blocked, spare)
-  for move in hopeful.sorted_by(
-    it => spare <= turns and fills_booked_track(@yard, start.next_batch(), it)
-  ) {
+  var hopeful = candidates(@yard, turns, blocked, spare)
+  if spare <= turns {
+    hopeful.sort_by(it => fills_booked_track(@yard, start.next_batch(), it))
+  }
+
+  for move in hopeful {
     @shunt(move)
     @moves.push(move)
     if @explore(start, turns - 1) { return true }
