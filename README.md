@@ -7,10 +7,6 @@ A patience game in a railway roundhouse, where the only way to move a run of car
     stet prove
     stet release        # writes the site to site/dist
 
-## An open question for the owner
-
-**Can a call onto 44 cards ever be accepted?** The ticket on early calls has a case in which each of the four booked tracks has room for one card, and one of those cards completes a train. That can't happen, since a train is at most five cards long, and so a track's sixth card never completes one. In a real deal, a call onto 44 cards is therefore always refused. The code has no such shortcut: it plays the arrivals out, and accepts the call if a train leaves room, as one can in a made-up yard that has two cards booked for one track.
-
 ## How to play
 
 Send out every train before the shed closes. **Teach me** starts three short lessons.
@@ -20,7 +16,11 @@ Send out every train before the shed closes. **Teach me** starts three short les
 - **Arrivals.** After every five or six turns, four cards come in, each where its dotted copy shows. If one finds its track full, or they leave every track full, the yard jams and you lose. A line under the board warns of both for as long as the game is on, along with anything that's said about a held card, a hint, a refusal or a lesson. There's always room for the two, so the board never moves. Calling them early earns 15 for each turn that you give up. That's refused, with the reason, just when they would jam the yard.
 - **Closing.** After the last arrivals, the clock counts down to closing. If you clear the shed, each turn to spare earns 5.
 - **Hints.** The button lights when four moves or fewer can send out a train before the next arrivals, or before closing, and leave a way through those arrivals. Either they come in straight after the last move without a jam, or some play in the turns that are left gets them in. That play isn't part of the hint, so a hint may leave a booked track full for you to clear. It's always one of the shortest such hints, and promises nothing about later batches or about winning. Hints and Undo are free.
-- **Keys.** Press a track's number once for each card, and then the number of the track to take them to. Escape puts them down, C calls early, H shows the hint and U undoes.
+- **Can I win?** In a shift, this looks for a way from here to a cleared shed, knowing all the cards to come. Each step is a move or an early call. Within five seconds it gives the way's steps and final score, or says that it found none, which doesn't mean that there is none. You can play on while it looks. A search or an answer lapses when the game changes, in any tab.
+- **Show me** comes with a yes. It points out the way's next step, which you can make yourself or by **Next step**. The way stays up while you follow it, and Undo steps back along it as far as where it began. Any other change to the game drops it, a restart included. You can hide it, and showing a hint hides it. While you're still on it, asking again gives the rest of it, even after a reload.
+- **Look back** is offered when no way is found, and on a lost game's notice. Within thirty seconds it finds an earlier position that has a way, where it found none one step later, or says that it found none even from the start. Nothing changes until you accept, which is like so many Undos and leaves the yes on show.
+- **Best scores.** Asking and looking back are free. But once you've pressed Show me, that deal of that shift never sets a best score in this browser. Best scores that are already kept stay.
+- **Keys.** Press a track's number once for each card, and then the number of the track to take them to. Escape puts them down, C calls early, H shows the hint, W asks whether you can win, N takes the next step of a way that's shown, and U undoes.
 
 There are three shifts, of 6, 9 and 12 trains, each with 99,999 numbered deals and a deal of the day. Deals are shuffled, so some may not be winnable. The browser keeps your game and your best winning scores. All its tabs share one game, and a tab that has fallen behind catches up in place of taking your move.
 
