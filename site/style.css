@@ -44,7 +44,7 @@ body { background: var(--night); }
 
 .tools { display: flex; flex-wrap: wrap; gap: 0.5rem; }
 .tools button { flex: auto; min-height: 2.6rem; }
-.tools .call { flex-basis: 100%; }
+.tools :is(.call, .ask) { flex-basis: 100%; }
 
 .menu { display: flex; gap: 0.5rem; margin-top: auto; }
 .menu button:not(.icon) { flex: auto; }
@@ -85,10 +85,16 @@ dialog h2 { color: var(--brass); font: 700 1.7rem var(--font-heading); }
   .departures { grid-area: departures; }
   .menu { grid-area: menu; padding-bottom: 1rem; }
   .tools { grid-area: tools; flex-wrap: nowrap; gap: 0.35rem; }
-  .tools button, .tools .call { flex: auto; padding-inline: 0.3rem; white-space: nowrap; }
+  .tools button, .tools :is(.call, .ask) { flex: auto; padding-inline: 0.3rem; white-space: nowrap; }
 }
 
-/* The three tools don't fit in one row here. */
+/* Without their icons, the four tools fit in one row on a phone. */
+@media (orientation: portrait) and (max-width: 30rem) {
+  .tools button { gap: 0.25rem; font-size: 0.8rem; }
+  .tools svg { display: none; }
+}
+
+/* They don't fit in one row here. */
 @media (orientation: portrait) and (max-width: 22rem) {
   .tools { flex-wrap: wrap; }
   .tools .call { flex-basis: 100%; }

@@ -1,13 +1,16 @@
 import icons { Icon }
+import site
 import ./board { Board }
 import ./ending { EndingNotice }
 import ./guidance { Guidance }
 import ./help { Help }
 import ./keys
 import ./new_game { NewGame }
-import ./panel { CallButton, Departures, HintButton, Score, Timetable }
+import ./panel { AskButton, CallButton, Departures, HintButton, Score, Timetable }
 import ./session
 import ./sound
+
+const config = site.Config { wasm: ["site/src/planner"] }
 
 type Sheet = new_game | help
 
@@ -35,6 +38,7 @@ view Page() {
           <Icon name={icons.undo_2}/>
           "Undo"
         </button>
+        if session.story.setup is :shift(..) { <AskButton/> }
       </div>
       <Departures shown={session.shown}/>
       <Score shown={session.shown}/>

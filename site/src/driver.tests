@@ -1,5 +1,8 @@
 // Helpers with which the page tests play, and read the board back.
-import test_tabs { BrowserTab, css, open_blank_tab }
+import json
+import test_tabs { BrowserTab, becomes_true, css, open_blank_tab }
+import ./deal { DealNumber, Shift }
+import ./stories { story_of }
 
 // A tab in which nothing is animated.
 pub fn open_game(address: Str = "/") -> BrowserTab {
@@ -67,4 +70,19 @@ pub fn open_rush_hour(number: Int, calls: Int = 0) -> BrowserTab {
   tab.click("Deal")
   for _ in 0..calls { tab.press("c") }
   tab
+}
+
+// Opens a deal in which these steps have been played.
+pub fn open_played(shift: Shift, number: DealNumber, steps: Str) -> BrowserTab {
+  tab = open_game()
+  tab.store(:local, "turntable.game", json.encode(story_of(shift, number, steps)))
+  tab.reload()
+  tab
+}
+
+// Asks "Can I win?", and returns the answer.
+pub fn ask(tab: BrowserTab) -> ignorable Text {
+  tab.click("Can I win?")
+  expect becomes_true(5s, () => not advice(tab).contains("Looking"))
+  lines(tab).last() else panic("nothing is said")
 }

@@ -1,4 +1,5 @@
 // The lines under the board, which warn of a jam and say what to do next.
+import ./inquiry
 import ./lesson
 import ./session
 import ./words
@@ -29,6 +30,7 @@ fn next_step() -> Text? {
   if session.is_save_lost { return words.unreadable_save }
   if session.shown.ending() is some(ending) { return words.ending_title(ending) }
   if session.shown_hint is some(hint) { return words.hint_steps(hint) }
+  if inquiry.answer is some(answer) { return words.answer(answer) }
   if session.story.setup is :lesson(taught) { return lesson.brief(taught) }
   if session.held is some(run) {
     return "{run.count.with_noun("card", "cards")} from {words.track_name(run.track)}. Now choose another track."

@@ -1,16 +1,18 @@
 // The keyboard's shortcuts.
 import widgets/shortcuts { Command }
 import ./hand
+import ./inquiry
 import ./session
 import ./yard { Track, track_count }
 
-pub type Shortcut = track(Track) | put_down | call_early | hint | undo
+pub type Shortcut = track(Track) | put_down | call_early | hint | ask | undo
 
 // These are the ones that the help lists. It explains the tracks' keys in a sentence.
 pub const named: List<Command<Shortcut>> = [
   Command { id: :put_down, label: "Put the cards down", keys: "escape" },
   Command { id: :call_early, label: "Call the arrivals early", keys: "c" },
   Command { id: :hint, label: "Show or hide the hint", keys: "h" },
+  Command { id: :ask, label: "Can I win?", keys: "w" },
   Command { id: :undo, label: "Undo", keys: "u" },
 ]
 
@@ -34,6 +36,7 @@ pub fn press(key: KeyEvent) {
     :put_down => hand.cancel()
     :call_early => session.call_early()
     :hint => session.toggle_hint()
+    :ask => inquiry.ask()
     :undo => session.undo()
   }
 }

@@ -1,6 +1,7 @@
 // The figures beside the board: the clock, the trains and the score.
 import icons { Icon }
 import ./game { Game, points_per_early_turn }
+import ./inquiry
 import ./roster { Service, roster }
 import ./session
 
@@ -61,6 +62,13 @@ pub view HintButton() {
     } else {
       "No hint"
     }
+  </button>
+}
+
+pub view AskButton() {
+  <button class="ask" aria-label="Can I win?" disabled={not inquiry.can_ask} on.click={inquiry.ask()}>
+    <Icon name={icons.telescope}/>
+    if inquiry.answer == :looking { "Looking…" } else { "Can I win?" }
   </button>
 }
 

@@ -1,7 +1,8 @@
 // Looks for steps that clear the shed, knowing all the cards to come. It's a beam search: after
 // each step it keeps only the positions with the least work left, so it can miss a way. It plays by
 // its own quick copy of the rules, and way.check has the last word on what it finds.
-import ./game { Action, Game, Pace, batch_size }
+import ./card { Card }
+import ./game { Action, Booking, Game, Pace, batch_size }
 import ./sketch { Sketch }
 import ./yard { Move, Track, table_capacity, track_capacity, track_count }
 
@@ -26,7 +27,14 @@ data Candidate { node: Node, link: Link, cost: Int }
 data Schedule { arrivals: List<(Track, Sketch)>, pace: Pace }
 
 // The same position always gives the same answer.
-export fn find_steps(start: Game) -> List<Action>? {
+pub fn find_steps(start: Game) -> List<Action>? {
+  solve(Puzzle { tracks: start.yard.tracks, expected: start.expected, pace: start.pace, turns_left: start.turns_left })
+}
+
+// A game in plain data, which can be copied into Wasm.
+pub data Puzzle { tracks: List<List<Card>>, expected: List<Booking>, pace: Pace, turns_left: Int }
+
+export fn solve(start: Puzzle) -> List<Action>? {
   for width in widths {
     if search(start, width) is some(steps) { return steps }
   }
@@ -34,14 +42,14 @@ export fn find_steps(start: Game) -> List<Action>? {
   none
 }
 
-fn search(start: Game, width: Int) -> List<Action>? {
+fn search(start: Puzzle, width: Int) -> List<Action>? {
   schedule = Schedule {
     arrivals: start.expected.map(it => (it.track, Sketch([it.card]))),
     pace: start.pace,
   }
 
   var tracks: Tracks = [Sketch([]); track_count]
-  for track, cards in start.yard.tracks { tracks[track] = Sketch(cards) }
+  for track, cards in start.tracks { tracks[track] = Sketch(cards) }
   var beam: List<Node> = [
     Node { tracks, turns_left: start.turns_left, to_come: start.expected.size },
   ]

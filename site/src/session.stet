@@ -1,6 +1,7 @@
 // The game that's being played, and the cards that the player has in hand.
 import storage
 import ./game { Action }
+import ./inquiry
 import ./motion
 import ./playback
 import ./playthrough { Playthrough, Setup }
@@ -17,7 +18,7 @@ live saved = storage.slot(
   "turntable.game",
   Playthrough { setup: :shift(:branch, 1) },
   from_text: saves.read_game,
-  on.outside_change: clear_board(),
+  on.outside_change: follow_other_tab(),
 )
 
 // A lesson is played on the side, so that the saved game is still there after it.
@@ -185,7 +186,11 @@ data OutOfDate {}
 
 fn record(latest: Playthrough) fails OutOfDate {
   @practice = if latest.setup is :lesson(_) { latest } else { none }
-  if @practice is not none { return }
+  if @practice is none { save(latest) }
+  inquiry.follow_game()
+}
+
+fn save(latest: Playthrough) fails OutOfDate {
   seen = copy @saved.value
   @saved.change(newest => {
     if newest != seen { fail OutOfDate {} }
@@ -196,8 +201,13 @@ fn record(latest: Playthrough) fails OutOfDate {
 // Shows the other tab's game, in place of doing what the player asked of the old one.
 fn catch_up() {
   @saved.read_again()
-  clear_board()
+  follow_other_tab()
   @complaint = words.out_of_date
+}
+
+fn follow_other_tab() {
+  clear_board()
+  inquiry.follow_game()
 }
 
 // Drops whatever was only about the position that's being left.
@@ -205,6 +215,16 @@ fn clear_board() {
   playback.skip()
   let_go()
   @news = none
+  @is_hint_wanted = false
+}
+
+// Takes in any save that this tab has missed.
+pub fn read_again() { @saved.read_again() }
+
+// Leaves the box under the board free for an answer.
+pub fn hush() {
+  note_activity()
+  @complaint = none
   @is_hint_wanted = false
 }
 

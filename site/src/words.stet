@@ -4,6 +4,7 @@ import ./game { Booking, Ending, Game, Objection }
 import ./hint { Hint }
 import ./motion { Scene }
 import ./train { Train }
+import ./way { Answer, Way }
 import ./yard { Move, Refusal, Track, track_capacity, track_count }
 
 // People count tracks from 1.
@@ -68,6 +69,19 @@ fn move_name(move: Move) -> Text {
 
 pub fn hint_steps(shown: Hint) -> Text {
   "To send out {train_name(shown.train)}, move {shown.moves.map(it => move_name(it)).join(", then ")}."
+}
+
+pub fn answer(given: Answer) -> Text {
+  match given {
+    :looking => "Looking for a way to win…"
+    :yes(found) => yes(found)
+    :no_way => "I found no way to win from here, though there may be one."
+    :cannot_look => "The search couldn't be loaded. Check your connection, and try again."
+  }
+}
+
+fn yes(found: Way) -> Text {
+  "Yes, in {found.steps.size.with_noun("step", "steps")}, with {found.score} points."
 }
 
 pub table ending_title(ending: Ending) -> Str {
