@@ -1,6 +1,8 @@
 import json
 import test_tabs { css, wait }
-import ./driver { advice, ask, card, lines, open_game, open_played, open_rush_hour, play, score }
+import ./driver {
+  advice, ask, card, lines, open_game, open_played, open_rush_hour, open_with_way, play, score,
+}
 import ./stories { opening, story_of, to_a_dead_end, to_the_last_turn }
 
 with test_tabs
@@ -76,4 +78,22 @@ test "there's no asking in a lesson, or once the game is over" {
   for key in ["w", "n"] { tab.press(key) }
   wait(6s)
   expect tab.screen() == before and not tab.is_visible("Can I win?")
+}
+
+// The search would never take this detour, so these answers can only come from the way that's kept.
+test "asking again gives the rest of the same way, until the game leaves it" {
+  tab = open_with_way(opening, "721 271 721 271 711")
+  play(tab, "721 271")
+  tab.reload()
+  expect ask(tab).starts_with("Yes, in 3 steps, with 770 points.")
+  expect ask(open_game()).starts_with("Yes, in 3 steps, with 770 points.")
+  play(tab, "731")
+  tab.click("Undo")
+  expect ask(tab).starts_with("Yes, in 1 step, with 780 points.")
+}
+
+test "a stored way that doesn't win, or can't be read, is never offered" {
+  tab = open_with_way(opening, "721 271")
+  if each(false, true) { tab.store(:local, "turntable.way", "garbage") }
+  expect ask(tab).starts_with("Yes, in 1 step, with 790 points.")
 }

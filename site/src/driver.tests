@@ -2,7 +2,8 @@
 import json
 import test_tabs { BrowserTab, becomes_true, css, open_blank_tab }
 import ./deal { DealNumber, Shift }
-import ./stories { story_of }
+import ./stories { steps_of, story_of }
+import ./trail { Trail }
 
 // A tab in which nothing is animated.
 pub fn open_game(address: Str = "/") -> BrowserTab {
@@ -85,4 +86,12 @@ pub fn ask(tab: BrowserTab) -> ignorable Text {
   tab.click("Can I win?")
   expect becomes_true(5s, () => not advice(tab).contains("Looking"))
   lines(tab).last() else panic("nothing is said")
+}
+
+// Opens Branch line deal 29, as if these steps had been found after those had been played.
+pub fn open_with_way(played: Str, steps: Str) -> BrowserTab {
+  tab = open_played(:branch, 29, played)
+  found = Trail { from: story_of(:branch, 29, played), steps: steps_of(steps) }
+  tab.store(:local, "turntable.way", json.encode(found))
+  tab
 }

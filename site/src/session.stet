@@ -170,8 +170,11 @@ pub fn undo() {
 
 pub fn start(setup: Setup) {
   clear_board()
-  record(Playthrough { setup }) catch _ { catch_up() }
   Window.scroll_into_view("masthead")
+  record(Playthrough { setup }) catch _ { return catch_up() }
+
+  // A fresh deal drops even a way that began just there.
+  if setup is :shift(..) { inquiry.drop_way() }
 }
 
 pub fn start_again() { start(@story.setup) }
@@ -196,6 +199,8 @@ fn save(latest: Playthrough) fails OutOfDate {
     if newest != seen { fail OutOfDate {} }
     newest = copy latest
   })
+
+  inquiry.drop_way_unless_followed()
 }
 
 // Shows the other tab's game, in place of doing what the player asked of the old one.
