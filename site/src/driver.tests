@@ -95,3 +95,14 @@ pub fn open_with_way(played: Str, steps: Str) -> BrowserTab {
   tab.store(:local, "turntable.way", json.encode(found))
   tab
 }
+
+pub fn notice(tab: BrowserTab) -> List<Text> { tab.texts(css(".ending :is(h2, p)")) }
+
+pub const uncounted = "This doesn't count as a best score, since you were shown a way for this deal."
+
+pub fn best_scores(tab: BrowserTab) -> List<Text> {
+  tab.click("New game")
+  listed = tab.texts(css(".best"))
+  tab.click("Cancel")
+  listed
+}

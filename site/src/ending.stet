@@ -50,16 +50,23 @@ view Onward() {
 }
 
 view Record(score: Int) {
-  :shift(shift, _) = session.story.setup else return
-  best = saves.best(shift) else return
+  :shift(shift, number) = session.story.setup else return
+  counts = not saves.is_marked(shift, number)
 
-  <p class="record">
-    if best == score {
-      "That's your best on this shift."
-    } else {
-      "Your best on this shift is {best}."
-    }
-  </p>
+  if not counts {
+    <p class="uncounted">
+      "This doesn't count as a best score, since you were shown a way for this deal."
+    </p>
+  }
+  if saves.best(shift) is some(best) {
+    <p class="record">
+      if counts and best == score {
+        "That's your best on this shift."
+      } else {
+        "Your best on this shift is {best}."
+      }
+    </p>
+  }
 }
 
 view Takings(ended: Game) {

@@ -1,9 +1,10 @@
 import test_tabs { BrowserTab, css }
-import ./driver { on_track, open_game, play, score, title }
+import ./driver {
+  best_scores, notice, on_track, open_game, open_played, play, score, title, uncounted,
+}
+import ./stories { opening }
 
 with test_tabs
-
-fn notice(tab: BrowserTab) -> List<Text> { tab.texts(css(".ending :is(h2, p)")) }
 
 fn takings(tab: BrowserTab) -> List<Text> { tab.texts(css(".ending :is(dt, dd)")) }
 
@@ -53,4 +54,22 @@ test "the shed closes when the turns run out" {
   expect title(tab) == "Branch line, deal 1" and on_track(tab, 1) == "<r1 b2>"
   tab.click("New game")
   expect tab.count(css(".best")) == 0
+}
+
+test "a deal that's been shown sets no best score, even in a tab that never heard of it" {
+  tab = open_played(:branch, 29, opening)
+  tab.store(:local, "turntable.shown.branch.29", "true", is_heard: false)
+  play(tab, "711")
+  expect notice(tab)[2..] == [uncounted] and best_scores(tab) == []
+}
+
+test "showing a deal doesn't stop another number, or that number in another shift, from counting" {
+  tab = open_played(:branch, 29, opening)
+  for other in ["main.29", "branch.2", "branch.290"] {
+    tab.store(:local, "turntable.shown.{other}", "true")
+  }
+
+  play(tab, "711")
+  expect notice(tab)[2..] == ["That's your best on this shift."]
+    and best_scores(tab) == ["Best 790"]
 }

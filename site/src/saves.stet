@@ -1,7 +1,7 @@
 // What the browser keeps between visits.
 import json { Json }
 import storage
-import ./deal { Shift }
+import ./deal { DealNumber, Shift }
 import ./first_release
 import ./playthrough { Playthrough }
 import ./rulebook { replayed }
@@ -14,8 +14,40 @@ live records = storage.slot("turntable.records", Records {})
 
 pub fn best(shift: Shift) -> Int? { @records.value.best.get(shift) }
 
-pub fn note_cleared(shift: Shift, score: Int) {
+pub fn note_cleared(shift: Shift, number: DealNumber, score: Int) {
+  claim before keep_best(kept_for, _) { last was_shown(kept_for, number) returned false }
+
+  if not was_shown(shift, number) { keep_best(shift, score) }
+}
+
+fn keep_best(shift: Shift, score: Int) {
   @records.change(it => it.best[shift] = max(score, it.best.get(shift) else 0))
+}
+
+// Each deal for which a way has been shown is marked by a key of its own, which is never removed.
+// So no tab can write over a mark that another has made.
+const mark_prefix = "turntable.shown."
+
+fn mark(shift: Shift, number: DealNumber) -> Text { "{mark_prefix}{shift.name}.{number}" }
+
+var marks = stored_marks()
+live other_tabs = storage.watch(mark_prefix, on.outside_change: @marks = stored_marks())
+
+fn stored_marks() -> List<Text> { Storage.keys(:local).filter(it => it.starts_with(mark_prefix)) }
+
+// This is for the views, which can't read the storage.
+pub fn is_marked(shift: Shift, number: DealNumber) -> Bool { @marks.has(mark(shift, number)) }
+
+// This looks afresh, since a tab can miss the news of another's mark.
+fn was_shown(shift: Shift, number: DealNumber) -> Bool {
+  @marks = stored_marks()
+  is_marked(shift, number)
+}
+
+// Returns false if the browser can't keep the mark.
+pub fn mark_shown(shift: Shift, number: DealNumber) -> Bool {
+  _ = Storage.set(:local, mark(shift, number), "true")
+  was_shown(shift, number)
 }
 
 // A saved game is read only if it's a shift, and the page could have saved it.

@@ -152,8 +152,8 @@ fn perform(action: Action) {
     and followed.moves.size > 1
     and action == :transfer(followed.moves[0])
   record(Playthrough { ..@story, actions: @story.actions + [action] }) catch _ { return catch_up() }
-  if @current.ending() == :cleared and @story.setup is :shift(shift, _) {
-    saves.note_cleared(shift, @current.score())
+  if @current.ending() == :cleared and @story.setup is :shift(shift, number) {
+    saves.note_cleared(shift, number, @current.score())
   }
 
   @news = words.news(scenes)
