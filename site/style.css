@@ -22,6 +22,9 @@ body { background: var(--night); }
 .livery-green { --livery: #1f7d4d; --bright: #78d9a2; }
 .livery-gold { --livery: #b57a00; --bright: #ffc95c; }
 
+/* A card that a hint or a way points out, on a track or on the arrival line. */
+.suggested { --edge: var(--go); --edge-width: 6; filter: drop-shadow(0 0 9px var(--go)); }
+
 .game {
   display: grid;
   grid-template: "stage masthead" auto "stage panel" minmax(0, 1fr) "guidance panel" auto / minmax(0, 1fr) 18.5rem;

@@ -8,7 +8,7 @@ import ./words
 import ./yard { Track, track_capacity }
 
 // These have still to cross the turntable, so each faces the other way from how it will land.
-pub view ArrivalLine(batch: [Booking]) {
+pub view ArrivalLine(batch: [Booking], is_suggested: Bool) {
   <g id="arrivals" role="img" aria-label={words.batch_contents(batch)}>
     for place, booking in batch key place {
       spot = queue(batch_size - batch.size + place)
@@ -17,7 +17,7 @@ pub view ArrivalLine(batch: [Booking]) {
         <circle r="17"/>
         <Level bearing={spot.bearing}><text y="7">"{booking.track + 1}"</text></Level>
       </g>
-      <CardArt shown={booking.card.turned()} spot={spot} class="queued"/>
+      <CardArt shown={booking.card.turned()} spot={spot} class="queued" class.suggested={is_suggested}/>
     }
   </g>
 }

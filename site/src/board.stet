@@ -31,13 +31,13 @@ pub view Board(shown: Game) {
     >
       <Grounds/>
       <Turntable heading={playback.bridge}/>
-      <ArrivalLine batch={@waiting}/>
+      <ArrivalLine batch={@waiting} is_suggested={session.suggested == :call_early}/>
       for track in 0..track_count {
         cards = playback.scene.map(it => it.standing(track)) else shown.yard.tracks[track]
         booked = @waiting.first_where(it => it.track == track)?.card
         <Stall track={track} cards={cards} booked={booked}/>
       }
-      if session.suggested is some(move) { <Route move={move} shed={shown.yard}/> }
+      if session.suggested is some(:transfer(move)) { <Route move={move} shed={shown.yard}/> }
       if playback.scene is some(scene) { <Traffic scene={scene}/> }
       <Dragged/>
     </g>

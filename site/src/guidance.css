@@ -1,4 +1,5 @@
 .guidance {
+  container-type: inline-size;
   display: grid;
   align-items: center;
   min-height: 2.9rem;
@@ -21,9 +22,19 @@
 }
 
 .guidance::before, .contents { grid-area: 1 / 1; }
-.contents { display: flex; align-items: center; justify-content: center; gap: 0.8rem; }
+.contents { display: grid; grid-template-columns: auto auto; align-items: center; justify-content: center; }
+.choices { display: flex; gap: 0.35rem; }
+.choices:has(button) { margin-left: 0.6rem; }
 
 p { margin: 0; }
 button { flex: none; }
 .warning { color: var(--brass); }
 .complaint { color: var(--stop); }
+
+/* Where there's little width, the warning has all of it, and the buttons go beside the second text. */
+@container (max-width: 40rem) {
+  [role="status"] { display: grid; grid-area: 1 / 1 / 3 / 3; grid-template: subgrid / subgrid; align-items: center; }
+  p { grid-area: 2 / 1; }
+  .warning { grid-area: 1 / 1 / 2 / 3; }
+  .choices { grid-area: 2 / 2; }
+}

@@ -15,13 +15,27 @@ pub view Guidance() {
           <p class.complaint={session.complaint is not none}>{step}</p>
         }
       </div>
-      if session.is_newcomer {
-        <button class="primary small" on.click={session.start(:lesson(:turning))}>
-          "Teach me"
-        </button>
-      }
+      <div class="choices"><Choices/></div>
     </div>
   </div>
+}
+
+// An answer's buttons are never offered without its words.
+live said = if session.complaint is none and session.shown_hint is none {
+  inquiry.answer
+} else {
+  none
+}
+
+view Choices() {
+  if inquiry.next_step is not none {
+    <button class="primary small" on.click={inquiry.take_step()}>"Next step"</button>
+    <button class="small" on.click={inquiry.hide()}>"Hide"</button>
+  } else if @said is some(:yes(_)) {
+    <button class="primary small" on.click={inquiry.show()}>"Show me"</button>
+  } else if session.is_newcomer and @said is none {
+    <button class="primary small" on.click={session.start(:lesson(:turning))}>"Teach me"</button>
+  }
 }
 
 // Returns none if there's nothing to add to the warning.
@@ -30,6 +44,7 @@ fn next_step() -> Text? {
   if session.is_save_lost { return words.unreadable_save }
   if session.shown.ending() is some(ending) { return words.ending_title(ending) }
   if session.shown_hint is some(hint) { return words.hint_steps(hint) }
+  if inquiry.shown_way is some(shown) { return words.way_ahead(shown, inquiry.answer is not none) }
   if inquiry.answer is some(answer) { return words.answer(answer) }
   if session.story.setup is :lesson(taught) { return lesson.brief(taught) }
   if session.held is some(run) {

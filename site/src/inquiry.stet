@@ -3,6 +3,8 @@ import storage
 import worker
 import ./game { Game }
 import ./planner
+import ./playback
+import ./saves
 import ./session
 import ./trail { Trail }
 import ./way { Answer, Way }
@@ -14,7 +16,18 @@ const time_limit = 3500ms
 pub var answer: Answer? = none
 
 // The last way that was found, for as long as the game stays on it. Every tab has the same.
-live kept = storage.slot<Trail?>("turntable.way", none, shows_notice: false)
+live kept = storage.slot<Trail?>(
+  "turntable.way",
+  none,
+  shows_notice: false,
+  on.outside_change: hide_if_left(),
+)
+
+// The way that "Show me" has put up in this tab.
+var watched: Trail? = none
+
+pub live shown_way = @watched?.rest(session.story)
+pub live next_step = @shown_way?.steps.first()
 
 pub live can_ask = session.story.setup is :shift(..) and session.current.ending() is none
 
@@ -30,22 +43,20 @@ action look_ahead() {
 
   @answer = :looking
   found = await find_way(session.current) catch CannotLook(_) { return give(:cannot_look) }
-  if found is some(winning) { say_yes(winning) } else { give(:no_way) }
-}
-
-fn say_yes(found: Way) {
-  give(:yes(found))
-  if @answer is not none { @kept.set(Trail { from: session.story, steps: found.steps }) }
+  give(if found is some(winning) { :yes(winning) } else { :no_way })
 }
 
 // The browser couldn't load the search.
 data CannotLook {}
 
 fn find_way(take start: Game) -> Way? {
-  await race(() => await search(start), () => {
-    await sleep(time_limit)
-    none
-  })
+  await race(
+    () => await search(start),
+    () => {
+      await sleep(time_limit)
+      none
+    },
+  )
 }
 
 fn search(take start: Game) -> Way? {
@@ -59,12 +70,51 @@ fn give(latest: Answer) {
 
   // If this tab has missed a move in another, the answer lapses before it's drawn.
   session.read_again()
+  if @answer is some(:yes(found)) { keep(found) }
+}
+
+// The rest of the way that's kept already is still that way, with the same beginning.
+fn keep(found: Way) {
+  if @kept.value?.rest(session.story) != found {
+    @kept.set(Trail { from: session.story, steps: found.steps })
+  }
+}
+
+pub fn show() {
+  claim before put_up() { last saves.mark_shown returned true }
+
+  session.read_again()
+  some(:yes(found)) = copy @answer else return
+  :shift(shift, number) = session.story.setup else return
+  if not saves.mark_shown(shift, number) { return give(:cannot_show) }
+  keep(found)
+  put_up()
+}
+
+fn put_up() {
+  playback.skip()
+  session.let_go()
+  @answer = none
+  @watched = @kept.value
+}
+
+pub fn take_step() {
+  if @next_step is some(step) { session.perform(step) }
+}
+
+pub fn hide() {
+  if @watched.take() is not none { @answer = none }
+}
+
+fn hide_if_left() {
+  if @shown_way is none or @watched != @kept.value { hide() }
 }
 
 // This is called whenever the game has changed, in any tab.
 pub fn follow_game() {
   look_ahead.stop()
   @answer = none
+  hide_if_left()
 }
 
 // The tab that changes the game drops a way that it has left, and so drops it for them all.
@@ -74,4 +124,5 @@ pub fn drop_way_unless_followed() {
 
 pub fn drop_way() {
   if @kept.value is not none { @kept.set(none) }
+  hide()
 }

@@ -5,7 +5,7 @@ import ./inquiry
 import ./session
 import ./yard { Track, track_count }
 
-pub type Shortcut = track(Track) | put_down | call_early | hint | ask | undo
+pub type Shortcut = track(Track) | put_down | call_early | hint | ask | next_step | undo
 
 // These are the ones that the help lists. It explains the tracks' keys in a sentence.
 pub const named: List<Command<Shortcut>> = [
@@ -13,6 +13,7 @@ pub const named: List<Command<Shortcut>> = [
   Command { id: :call_early, label: "Call the arrivals early", keys: "c" },
   Command { id: :hint, label: "Show or hide the hint", keys: "h" },
   Command { id: :ask, label: "Can I win?", keys: "w" },
+  Command { id: :next_step, label: "Take the way's next step", keys: "n" },
   Command { id: :undo, label: "Undo", keys: "u" },
 ]
 
@@ -37,6 +38,7 @@ pub fn press(key: KeyEvent) {
     :call_early => session.call_early()
     :hint => session.toggle_hint()
     :ask => inquiry.ask()
+    :next_step => inquiry.take_step()
     :undo => session.undo()
   }
 }

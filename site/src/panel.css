@@ -24,7 +24,7 @@ p b { font: 700 2.6rem / 1 var(--font-heading); font-variant-numeric: lining-num
 .call b { color: var(--brass); }
 
 .hint.lit { color: var(--go); }
-.hint[aria-pressed="true"] { box-shadow: inset 0 0 0 2px var(--go); }
+.hint[aria-pressed="true"], .call.lit { box-shadow: inset 0 0 0 2px var(--go); }
 
 ul { display: grid; grid-template-columns: repeat(3, 1fr); gap: 0.35rem; margin: 0; padding: 0; }
 

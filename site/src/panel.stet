@@ -35,6 +35,7 @@ pub view CallButton() {
 
   <button
     class="call"
+    class.lit={session.suggested == :call_early}
     aria-label="Call early"
     disabled={not @can_call}
     on.click={if event.click_count < 2 { session.call_early() }}

@@ -54,8 +54,12 @@ pub live hint = search.find_hint(@current)
 var is_hint_wanted = false
 pub live shown_hint = if @is_hint_wanted { @hint } else { none }
 
-// The move that the board points out, once everything has come to rest.
-pub live suggested = if playback.scene is none { @shown_hint.map(it => it.moves[0]) } else { none }
+// The step that the board points out, once everything has come to rest.
+pub live suggested = if playback.scene is none { next_suggestion() } else { none }
+
+fn next_suggestion() -> Action? {
+  if @shown_hint is some(followed) { :transfer(followed.moves[0]) } else { inquiry.next_step }
+}
 
 // The move that letting go now would try.
 pub live aimed_move = move_to(@aim)
@@ -143,7 +147,8 @@ pub fn call_early() {
   }
 }
 
-fn perform(action: Action) {
+// The action has to be one that the rules allow.
+pub fn perform(action: Action) {
   scenes = motion.scenes_of(@current, action) catch _ { panic("the action was checked already") }
   let_go()
 
@@ -237,4 +242,5 @@ pub fn toggle_hint() {
   playback.skip()
   let_go()
   @is_hint_wanted = @shown_hint is none and @hint is not none
+  if @is_hint_wanted { inquiry.hide() }
 }

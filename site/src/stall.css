@@ -20,5 +20,4 @@
   .in-reach:hover ~ .in-reach:not(.held) { filter: drop-shadow(0 0 7px var(--cream)); }
 }
 
-.suggested { --edge: var(--go); --edge-width: 6; filter: drop-shadow(0 0 9px var(--go)); }
 .held { --edge: #ffd34d; --edge-width: 6; filter: drop-shadow(0 0 11px #ffc933); }

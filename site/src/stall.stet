@@ -11,7 +11,7 @@ import ./yard { Track, table_capacity, track_capacity }
 
 pub view Stall(track: Track, cards: [Card], booked: Card?) {
   live held_count = if session.held is some(run) and run.track == track { run.count } else { 0 }
-  live suggested_count = if session.suggested is some(move) and move.from == track {
+  live suggested_count = if session.suggested is some(:transfer(move)) and move.from == track {
     move.count
   } else {
     0

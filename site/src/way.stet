@@ -7,7 +7,7 @@ import ./rulebook { Position, replayed }
 pub type Way { pub readonly steps: List<Action>, pub readonly score: Int }
 
 // What the page has to say to "Can I win?".
-pub type Answer = looking | yes(Way) | no_way | cannot_look
+pub type Answer = looking | yes(Way) | no_way | cannot_look | cannot_show
 
 // Whether the rules accept each of these steps in turn, and they end in a cleared shed with this
 // score.

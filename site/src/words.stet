@@ -74,14 +74,26 @@ pub fn hint_steps(shown: Hint) -> Text {
 pub fn answer(given: Answer) -> Text {
   match given {
     :looking => "Looking for a way to win…"
-    :yes(found) => yes(found)
+    :yes(found) => "{yes(found)} After “Show me”, this deal never sets a best score."
     :no_way => "I found no way to win from here, though there may be one."
     :cannot_look => "The search couldn't be loaded. Check your connection, and try again."
+    :cannot_show => "The browser can't save that you've been shown this deal, so I can't show the way."
   }
 }
 
 fn yes(found: Way) -> Text {
   "Yes, in {found.steps.size.with_noun("step", "steps")}, with {found.score} points."
+}
+
+// Returns none once there's no step left.
+pub fn way_ahead(shown: Way, was_asked_again: Bool) -> Text? {
+  step = match try shown.steps.first() {
+    :transfer(move) => "move {move_name(move)}"
+    :call_early => "call the arrivals early"
+  }
+
+  left = "{shown.steps.size.with_noun("step", "steps")} left."
+  "{if was_asked_again { yes(shown) } else { left }} Next, {step}."
 }
 
 pub table ending_title(ending: Ending) -> Str {
