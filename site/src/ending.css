@@ -22,7 +22,7 @@
 h2 { margin: 0; color: var(--tone); font: 700 2.1rem var(--font-heading); }
 p { margin: 0; }
 .record { color: var(--go); }
-.uncounted { color: var(--brass); }
+.uncounted, .answer { color: var(--brass); }
 
 dl { display: grid; grid-template-columns: 1fr auto; gap: 0.25rem 0; width: 15rem; margin: 0 auto; }
 dt { color: var(--faded); font: inherit; text-align: left; }

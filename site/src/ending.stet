@@ -1,5 +1,6 @@
 // The notice that comes up over the board when a game has ended.
 import ./game { Ending, Game }
+import ./inquiry
 import ./new_game { any_number }
 import ./saves
 import ./session
@@ -19,18 +20,35 @@ pub view EndingNotice(ended: Game, ending: Ending) {
     if ending == :cleared and session.story.setup is :lesson(taught) {
       <p>{taught.moral}</p>
     } else {
-      <p>{words.ending_reason(ended, ending)}</p>
+      <p role="status" class.answer={inquiry.answer is not none}>
+        {inquiry.answer.map(words.answer) else words.ending_reason(ended, ending)}
+      </p>
       <Takings ended={ended}/>
       if ending == :cleared { <Record score={ended.score()}/> }
     }
-    <div class="choices">
-      if ending != :cleared {
-        <button on.click={session.undo()}>"Take that back"</button>
-      }
-      <button on.click={session.start_again()}>"Play it again"</button>
-      <Onward/>
-    </div>
+    <div class="choices"><Choices is_lost={ending != :cleared}/></div>
   </section>
+}
+
+view Choices(is_lost: Bool) {
+  if inquiry.answer is some(:earlier(..)) {
+    // These can come up in the middle of a double click on "Look back".
+    <button class="primary" on.click={if event.click_count < 2 { inquiry.accept() }}>
+      "Go back"
+    </button>
+    <button on.click={if event.click_count < 2 { inquiry.decline() }}>
+      "Stay here"
+    </button>
+  } else {
+    if is_lost {
+      <button on.click={session.undo()}>"Take that back"</button>
+    }
+    if is_lost and session.story.setup is :shift(..) {
+      <button on.click={inquiry.look_back()}>"Look back"</button>
+    }
+    <button on.click={session.start_again()}>"Play it again"</button>
+    <Onward/>
+  }
 }
 
 view Onward() {

@@ -27,12 +27,18 @@ live said = if session.complaint is none and session.shown_hint is none {
   none
 }
 
+// A button can come up under the pointer in the middle of a double click, which mustn't press it.
 view Choices() {
   if inquiry.next_step is not none {
     <button class="primary small" on.click={inquiry.take_step()}>"Next step"</button>
     <button class="small" on.click={inquiry.hide()}>"Hide"</button>
   } else if @said is some(:yes(_)) {
-    <button class="primary small" on.click={inquiry.show()}>"Show me"</button>
+    <button class="primary small" on.click={if event.click_count < 2 { inquiry.show() }}>"Show me"</button>
+  } else if @said == :no_way {
+    <button class="primary small" on.click={inquiry.look_back()}>"Look back"</button>
+  } else if @said is some(:earlier(..)) and session.shown.ending() is none {
+    <button class="primary small" on.click={if event.click_count < 2 { inquiry.accept() }}>"Go back"</button>
+    <button class="small" on.click={if event.click_count < 2 { inquiry.decline() }}>"Stay here"</button>
   } else if session.is_newcomer and @said is none {
     <button class="primary small" on.click={session.start(:lesson(:turning))}>"Teach me"</button>
   }

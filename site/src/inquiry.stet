@@ -2,6 +2,7 @@
 import storage
 import worker
 import ./game { Game }
+import ./hindsight { Hindsight }
 import ./planner
 import ./playback
 import ./saves
@@ -9,7 +10,8 @@ import ./session
 import ./trail { Trail }
 import ./way { Answer, Way }
 
-// A search normally ends by itself well before this, which is for a slow device.
+// A search normally ends by itself well before this, which is for a slow device. Looking back
+// takes up to eight searches, and has thirty seconds.
 const time_limit = 3500ms
 
 // This is always about the game as it stands.
@@ -33,6 +35,7 @@ pub live can_ask = session.story.setup is :shift(..) and session.current.ending(
 
 pub fn ask() {
   if not @can_ask or @answer == :looking { return }
+  look_back.stop()
   session.hush()
   @kept.read_again()
   if @kept.value?.rest(session.story) is some(rest) { give(:yes(rest)) } else { look_ahead() }
@@ -45,6 +48,33 @@ action look_ahead() {
   found = await find_way(session.current) catch CannotLook(_) { return give(:cannot_look) }
   give(if found is some(winning) { :yes(winning) } else { :no_way })
 }
+
+pub action look_back() {
+  restart if running
+
+  session.hush()
+  @answer = :looking_back
+  give(await find_earlier_way() catch CannotLook(_) { return give(:cannot_look) })
+}
+
+fn find_earlier_way() -> Answer {
+  story = copy session.story
+  var narrowed = Hindsight(story.actions.size), latest = Answer.none_earlier
+  while narrowed.next() is some(position) {
+    found = await find_way(story.up_to(position).replay() else panic("it was played before"))
+    if found is some(winning) { latest = :earlier(story.actions.size - position, winning) }
+    narrowed.note(found is not none)
+  }
+
+  latest
+}
+
+pub fn accept() {
+  some(:earlier(steps_back, found)) = copy @answer else return
+  if session.go_back(steps_back) { give(:yes(found)) }
+}
+
+pub fn decline() { @answer = none }
 
 // The browser couldn't load the search.
 data CannotLook {}
@@ -113,6 +143,7 @@ fn hide_if_left() {
 // This is called whenever the game has changed, in any tab.
 pub fn follow_game() {
   look_ahead.stop()
+  look_back.stop()
   @answer = none
   hide_if_left()
 }

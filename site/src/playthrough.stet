@@ -29,6 +29,11 @@ pub fn Setup.shift_or_easiest(self) -> Shift {
 pub data Playthrough { setup: Setup, actions: List<Action> = [] }
 pub Playthrough is Json
 
+// The game as it stood after that many of its actions.
+pub fn Playthrough.up_to(self, count: Int) -> Playthrough {
+  Playthrough { setup: @setup, actions: @actions[..count] }
+}
+
 // Returns none if the rules refuse one of the actions.
 pub fn Playthrough.replay(self) -> Game? {
   claim if @setup.start() returns dealt {

@@ -166,11 +166,18 @@ pub fn perform(action: Action) {
 }
 
 pub fn undo() {
+  if @story.actions.is_empty() { clear_board() } else { _ = go_back(1) }
+}
+
+// Returns false if this tab had to catch up instead.
+pub fn go_back(steps: Int) -> Bool {
   clear_board()
-  var earlier = copy @story
-  if earlier.actions.pop() is not none {
-    record(earlier) catch _ { catch_up() }
+  record(@story.up_to(@story.actions.size - steps)) catch _ {
+    catch_up()
+    return false
   }
+
+  true
 }
 
 pub fn start(setup: Setup) {

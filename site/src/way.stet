@@ -6,8 +6,8 @@ import ./rulebook { Position, replayed }
 // `score` is the final score, once the last of the steps has cleared the shed.
 pub type Way { pub readonly steps: List<Action>, pub readonly score: Int }
 
-// What the page has to say to "Can I win?".
-pub type Answer = looking | yes(Way) | no_way | cannot_look | cannot_show
+// What the page has to say to "Can I win?" or "Look back".
+pub type Answer = looking | yes(Way) | no_way | looking_back | earlier(steps_back: Int, way: Way) | none_earlier | cannot_look | cannot_show
 
 // Whether the rules accept each of these steps in turn, and they end in a cleared shed with this
 // score.
