@@ -1,5 +1,5 @@
 import test_tabs { css, open_tab }
-import ./driver { advice, card, drawn, on_track, open_game, shunt, track }
+import ./driver { advice, card, drawn, on_track, open_game, open_rush_hour, shunt, track }
 
 with test_tabs
 
@@ -126,4 +126,15 @@ test "a locomotive's picture points the way that its card does" {
     == "translate(0 -9) scale(1 1)"
   expect tab.attribute(css("#track-7 .standing .engine"), "transform")
     == "translate(0 -9) scale(-1 1)"
+}
+
+// The first two cards on track 2 are blue locomotives, nose to nose.
+test "on a phone, a locomotive's load is as large as a wagon's number, and its lamp is its own" {
+  tab = open_rush_hour(19, calls: 3)
+  tab.resize(360, 640)
+  number = tab.bounding_box(css("#track-2 [data-place='3'] .numeral"))
+  loads = tab.bounding_boxes(css("#track-2 .standing .load tspan"))
+  expect loads.size == 3 and loads.all(it => it.height >= number.height)
+  lamps = tab.bounding_boxes(css("#track-2 .standing .headlamp"))
+  expect lamps[1].y - lamps[0].y > 5.0
 }

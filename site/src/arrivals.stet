@@ -17,7 +17,12 @@ pub view ArrivalLine(batch: [Booking], is_suggested: Bool) {
         <circle r="17"/>
         <Level bearing={spot.bearing}><text y="7">"{booking.track + 1}"</text></Level>
       </g>
-      <CardArt shown={booking.card.turned()} spot={spot} class="queued" class.suggested={is_suggested}/>
+      <CardArt
+        shown={booking.card.turned()}
+        spot={spot}
+        class="queued"
+        class.suggested={is_suggested}
+      />
     }
   </g>
 }

@@ -32,12 +32,19 @@ pub view Board(shown: Game) {
       <Grounds/>
       <Turntable heading={playback.bridge}/>
       <ArrivalLine batch={@waiting} is_suggested={session.suggested == :call_early}/>
+      // This goes under the cards, so that it never hides one.
+      if session.suggested is some(:transfer(move)) {
+        <Route
+          move={move}
+          shed={shown.yard}
+          is_target_booked={@waiting.any(it => it.track == move.to)}
+        />
+      }
       for track in 0..track_count {
         cards = playback.scene.map(it => it.standing(track)) else shown.yard.tracks[track]
         booked = @waiting.first_where(it => it.track == track)?.card
         <Stall track={track} cards={cards} booked={booked}/>
       }
-      if session.suggested is some(:transfer(move)) { <Route move={move} shed={shown.yard}/> }
       if playback.scene is some(scene) { <Traffic scene={scene}/> }
       <Dragged/>
     </g>

@@ -7,10 +7,10 @@ text { fill: white; font-weight: 700; text-anchor: middle; }
 .numeral { font-size: 30px; }
 .suit { font-size: 20px; }
 .load { font-size: 18px; letter-spacing: -0.5px; }
+.load tspan { font-size: 32px; }
 
 .locomotive .face { fill: var(--livery); }
-.locomotive .nose { fill: var(--ink); }
 .engine { fill: var(--cream); }
 .engine circle { stroke: var(--livery); stroke-width: 1.5; }
 .window { fill: var(--livery); }
-.headlamp { fill: #fff3b0; stroke: rgb(255 226 120 / 0.45); stroke-width: 8; paint-order: stroke; }
+.headlamp { fill: #ffe97a; stroke: var(--ink); stroke-width: 3; stroke-linejoin: round; paint-order: stroke; }

@@ -98,7 +98,8 @@ pub fn open_with_way(played: Str, steps: Str) -> BrowserTab {
 
 pub fn notice(tab: BrowserTab) -> List<Text> { tab.texts(css(".ending :is(h2, p)")) }
 
-pub const uncounted = "This doesn't count as a best score, since you were shown a way for this deal."
+pub const uncounted =
+  "This doesn't count as a best score, since you were shown a way for this deal."
 
 pub fn best_scores(tab: BrowserTab) -> List<Text> {
   tab.click("New game")

@@ -33,12 +33,18 @@ view Choices() {
     <button class="primary small" on.click={inquiry.take_step()}>"Next step"</button>
     <button class="small" on.click={inquiry.hide()}>"Hide"</button>
   } else if @said is some(:yes(_)) {
-    <button class="primary small" on.click={if event.click_count < 2 { inquiry.show() }}>"Show me"</button>
+    <button class="primary small" on.click={if event.click_count < 2 { inquiry.show() }}>
+      "Show me"
+    </button>
   } else if @said == :no_way {
     <button class="primary small" on.click={inquiry.look_back()}>"Look back"</button>
   } else if @said is some(:earlier(..)) and session.shown.ending() is none {
-    <button class="primary small" on.click={if event.click_count < 2 { inquiry.accept() }}>"Go back"</button>
-    <button class="small" on.click={if event.click_count < 2 { inquiry.decline() }}>"Stay here"</button>
+    <button class="primary small" on.click={if event.click_count < 2 { inquiry.accept() }}>
+      "Go back"
+    </button>
+    <button class="small" on.click={if event.click_count < 2 { inquiry.decline() }}>
+      "Stay here"
+    </button>
   } else if session.is_newcomer and @said is none {
     <button class="primary small" on.click={session.start(:lesson(:turning))}>"Teach me"</button>
   }

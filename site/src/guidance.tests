@@ -17,8 +17,8 @@ test "a hint leads, a move at a time, to the train that it names" {
   expect advice(tab) == "To send out the red 1–2 train, move 2 cards from track 5 to 8."
   expect drawn(tab, "#track-5 .suggested") == "r2> r1>"
 
-  // The arrow ends on track 8, whose bearing is 87.5 degrees.
-  expect tab.attribute(css(".route .head"), "transform") == "rotate(87.5) translate(0 -474.0)"
+  // The arrow ends on track 8, whose bearing is 87.5 degrees, one place short of its dotted card.
+  expect tab.attribute(css(".route .head"), "transform") == "rotate(87.5) translate(0 -402.0)"
   shunt(tab, 5, 8, 2)
   expect score(tab) == "60" and tab.count(css(".route")) == 0
 }
@@ -152,4 +152,13 @@ test "the board stays put whatever is said under it, and all of that can be read
       expect top <= F64(height)
     }
   }
+}
+
+test "the arrow passes under the dotted cards, and its head isn't under one" {
+  tab = open_rush_hour(462, calls: 1)
+  tab.click("Hint")
+  expect drawn(tab, "#track-1 .due") == "<b1" and drawn(tab, "#track-3 .due") == "g1>"
+  expect tab.count(css(".route ~ .stall .due")) == 4
+  head = tab.bounding_box(css(".route .head"))
+  expect not tab.bounding_boxes(css(".due .van")).any(it => it.overlaps(head))
 }

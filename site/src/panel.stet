@@ -67,7 +67,12 @@ pub view HintButton() {
 }
 
 pub view AskButton() {
-  <button class="ask" aria-label="Can I win?" disabled={not inquiry.can_ask} on.click={inquiry.ask()}>
+  <button
+    class="ask"
+    aria-label="Can I win?"
+    disabled={not inquiry.can_ask}
+    on.click={inquiry.ask()}
+  >
     <Icon name={icons.telescope}/>
     if inquiry.answer == :looking { "Looking…" } else { "Can I win?" }
   </button>

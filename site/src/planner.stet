@@ -28,7 +28,12 @@ data Schedule { arrivals: List<(Track, Sketch)>, pace: Pace }
 
 // The same position always gives the same answer.
 pub fn find_steps(start: Game) -> List<Action>? {
-  solve(Puzzle { tracks: start.yard.tracks, expected: start.expected, pace: start.pace, turns_left: start.turns_left })
+  solve(Puzzle {
+    tracks: start.yard.tracks,
+    expected: start.expected,
+    pace: start.pace,
+    turns_left: start.turns_left,
+  })
 }
 
 // A game in plain data, which can be copied into Wasm.

@@ -2,11 +2,12 @@
 import ./plan { Spot, at, berth, card_pitch }
 import ./yard { Move, Yard }
 
-pub view Route(move: Move, shed: Yard) {
+// Its head stops short of a dotted card, which would hide it.
+pub view Route(move: Move, shed: Yard, is_target_booked: Bool) {
   from = berth(move.from, shed.tracks[move.from].size - 1)
-  to = berth(move.to, shed.tracks[move.to].size)
+  to = berth(move.to, shed.tracks[move.to].size + (if is_target_booked { 1 } else { 0 }))
   (start, end) = (from.distance - card_pitch / 2.0, to.distance - 10.0)
-  bend = plan.pit_radius
+  bend = min(plan.pit_radius, end)
   line = "M {at(from.bearing, start)} L {at(from.bearing, bend)} Q 0 0 {at(to.bearing, bend)} L {at(to.bearing, end)}"
 
   <g class="route">

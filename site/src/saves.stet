@@ -33,7 +33,9 @@ fn mark(shift: Shift, number: DealNumber) -> Text { "{mark_prefix}{shift.name}.{
 var marks = stored_marks()
 live other_tabs = storage.watch(mark_prefix, on.outside_change: @marks = stored_marks())
 
-fn stored_marks() -> List<Text> { Storage.keys(:local).filter(it => it.starts_with(mark_prefix)) }
+fn stored_marks() -> List<Text> {
+  Storage.keys(:local).filter(it => it.starts_with(mark_prefix))
+}
 
 // This is for the views, which can't read the storage.
 pub fn is_marked(shift: Shift, number: DealNumber) -> Bool { @marks.has(mark(shift, number)) }

@@ -18,7 +18,11 @@ pub fn steps_of(line: Str) -> List<Action> { line.words().list().map(word => ste
 
 fn step_of(word: Str) -> Action {
   if word == "C" { return :call_early }
-  :transfer(Move { from: Track(word[0] - '1'), to: Track(word[1] - '1'), count: Int(word[2] - '0') })
+  :transfer(Move {
+    from: Track(word[0] - '1'),
+    to: Track(word[1] - '1'),
+    count: Int(word[2] - '0'),
+  })
 }
 
 pub fn story_of(shift: Shift, number: DealNumber, line: Str) -> Playthrough {

@@ -7,7 +7,15 @@ import ./rulebook { Position, replayed }
 pub type Way { pub readonly steps: List<Action>, pub readonly score: Int }
 
 // What the page has to say to "Can I win?" or "Look back".
-pub type Answer = looking | yes(Way) | no_way | looking_back | earlier(steps_back: Int, way: Way) | none_earlier | cannot_look | cannot_show
+pub type Answer =
+  | looking
+  | yes(Way)
+  | no_way
+  | looking_back
+  | earlier(steps_back: Int, way: Way)
+  | none_earlier
+  | cannot_look
+  | cannot_show
 
 // Whether the rules accept each of these steps in turn, and they end in a cleared shed with this
 // score.

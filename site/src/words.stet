@@ -77,10 +77,12 @@ pub fn answer(given: Answer) -> Text {
     :yes(found) => "{yes(found)} After “Show me”, this deal never sets a best score."
     :no_way => "I found no way to win from here, though there may be one."
     :looking_back => "Looking back through the game…"
-    :earlier(steps_back, _) => "There's a way to win from {steps_back.with_noun("step", "steps")} back."
+    :earlier(steps_back, _) =>
+      "There's a way to win from {steps_back.with_noun("step", "steps")} back."
     :none_earlier => "I found no way to win, even from the start of this deal."
     :cannot_look => "The search couldn't be loaded. Check your connection, and try again."
-    :cannot_show => "The browser can't save that you've been shown this deal, so I can't show the way."
+    :cannot_show =>
+      "The browser can't save that you've been shown this deal, so I can't show the way."
   }
 }
 
