@@ -26,8 +26,11 @@
 .choices { display: flex; gap: 0.35rem; }
 .choices:has(button) { margin-left: 0.6rem; }
 
+/* "Next step" stays under the finger, however the texts beside it change. */
+.stepping { grid-template-columns: minmax(0, 50rem) auto; }
+
 p { margin: 0; }
-button { flex: none; }
+button { flex: none; min-height: 2rem; }
 .warning { color: var(--brass); }
 .complaint { color: var(--stop); }
 
@@ -37,4 +40,5 @@ button { flex: none; }
   p { grid-area: 2 / 1; }
   .warning { grid-area: 1 / 1 / 2 / 3; }
   .choices { grid-area: 2 / 2; }
+  .stepping, .stepping .choices { align-self: end; }
 }

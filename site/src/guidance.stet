@@ -8,7 +8,7 @@ live is_jam_coming = session.shown.ending() is none and session.shown.would_jam(
 
 pub view Guidance() {
   <div class="guidance">
-    <div class="contents">
+    <div class="contents" class.stepping={inquiry.next_step is not none}>
       <div role="status" aria-atomic="false">
         if @is_jam_coming { <p class="warning">{words.jam_warning(session.shown)}</p> }
         if next_step() is some(step) {

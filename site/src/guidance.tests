@@ -1,7 +1,10 @@
 import random
-import test_tabs { BrowserTab, css }
-import ./driver { advice, card, drawn, lines, open_game, open_rush_hour, play, score, shunt }
+import test_tabs { BrowserTab, becomes_true, css }
+import ./driver {
+  advice, ask, card, drawn, lines, open_game, open_played, open_rush_hour, play, score, shunt,
+}
 import ./saves
+import ./stories { to_a_dead_end }
 
 with test_tabs
 
@@ -161,4 +164,54 @@ test "the arrow passes under the dotted cards, and its head isn't under one" {
   expect tab.count(css(".route ~ .stall .due")) == 4
   head = tab.bounding_box(css(".route .head"))
   expect not tab.bounding_boxes(css(".due .van")).any(it => it.overlaps(head))
+}
+
+// Everything under the board is on the screen, and nothing there covers anything else.
+fn expect_in_reach(tab: BrowserTab, width: Int, height: Int) {
+  boxes = tab.bounding_boxes(css("#board, .guidance :is(p, button)"))
+  for i, box in boxes {
+    expect box.x >= 0.0 and box.x + box.width <= F64(width) and box.y + box.height <= F64(height)
+    expect not boxes[..i].any(it => it.overlaps(box))
+  }
+}
+
+test "the warning stays up and the board stays put, through asking, watching and looking back" {
+  set_time_limit(240s)
+  (number, steps, controls) =
+    each((19, "C C C", "Show me,Hide"), (462, to_a_dead_end, "Look back,Stay here"))
+  tab = open_played(:rush, number, steps)
+  warning = lines(tab)[0]
+  for (width, height) in [
+    (360, 640), (390, 844), (320, 568), (640, 360), (844, 390), (800, 600), (1280, 800),
+    (1920, 1080),
+  ] {
+    tab.resize(width, height)
+    board = tab.bounding_box(css("#board"))
+    tab.press("w")
+    for control in controls.split(',') {
+      expect becomes_true(30s, () => tab.is_visible(control))
+      expect tab.bounding_box(css("#board")) == board and lines(tab)[0] == warning
+      expect_in_reach(tab, width, height)
+      tab.click(control)
+    }
+  }
+}
+
+test "at 360 by 640, a way is asked for and stepped through without scrolling, on as large a board" {
+  set_time_limit(120s)
+  tab = open_rush_hour(19, calls: 3)
+  tab.resize(360, 640)
+  board = tab.bounding_box(css("#board"))
+  expect (board.width, board.height) == (360.0, 408.0)
+  expect tab.bounding_boxes(css(".tools button")).all(it => it.y + it.height <= 640.0)
+  ask(tab)
+  tab.click("Show me")
+  button = tab.bounding_box("Next step")
+  while tab.is_visible("Next step") {
+    expect tab.bounding_box(css("#board")) == board and tab.bounding_box("Next step") == button
+    expect_in_reach(tab, 360, 640)
+    tab.click("Next step")
+  }
+
+  expect advice(tab) == "All trains away!"
 }
