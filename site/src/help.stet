@@ -44,6 +44,14 @@ pub view Help(on.close) {
       "The hint lights up when it has found four moves or fewer that send out a train before the next arrivals, and leave you a way to get those cards in without a jam. You may still have to make room for them yourself. It doesn't look further ahead than that."
     </p>
 
+    <h3>"Ask whether you can win"</h3>
+    <p>
+      "In a shift, “Can I win?” looks for a way to clear the shed, knowing all the cards to come. It gives the way's steps and final score, or says that it found none, though there may still be one. Then, or when you've lost, “Look back” tries to find an earlier position that has a way, and offers to take you back there. Both are free."
+    </p>
+    <p>
+      "“Show me” points out the way a step at a time. Make each step yourself, or press “Next step”. Undo goes back along it, and any other move drops it. Once you've pressed “Show me”, that deal never sets a best score in this browser."
+    </p>
+
     <div class="wide-only">
       <h3>"Keys"</h3>
       <p>

@@ -42,3 +42,13 @@ test "taking the lessons from the help leaves the game as it was" {
   tab.click("Leave the lesson")
   expect title(tab) == "Branch line, deal 1" and on_track(tab, 5) == "r2> <b2 r1>"
 }
+
+test "the help lists the keys for a way, and says what showing one costs" {
+  tab = open_game()
+  tab.click("Rules")
+  for words in ["Can I win?", "Take the way's next step"] {
+    expect tab.has_text(css(".help .wide-only"), words)
+  }
+
+  expect tab.has_text(css(".help"), "that deal never sets a best score")
+}
