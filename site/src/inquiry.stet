@@ -111,17 +111,13 @@ fn keep(found: Way) {
 }
 
 pub fn show() {
-  claim before put_up() { last saves.mark_shown returned true }
-
   session.read_again()
   some(:yes(found)) = copy @answer else return
   :shift(shift, number) = session.story.setup else return
+
+  // Without the mark, the deal could set a best score after a reload.
   if not saves.mark_shown(shift, number) { return give(:cannot_show) }
   keep(found)
-  put_up()
-}
-
-fn put_up() {
   playback.skip()
   session.let_go()
   @answer = none

@@ -14,14 +14,25 @@ live records = storage.slot("turntable.records", Records {})
 
 pub fn best(shift: Shift) -> Int? { @records.value.best.get(shift) }
 
-pub fn note_cleared(shift: Shift, number: DealNumber, score: Int) {
-  claim before keep_best(kept_for, _) { last was_shown(kept_for, number) returned false }
+fn Records.note_win(edit self, shift: Shift, number: DealNumber, score: Int, shown: [Text]) {
+  // A deal that's been shown sets no best score, and any other counts.
+  claim if shown.has(mark(shift, number)) {
+    identical(self, old self)
+  } else {
+    @best.get(shift) == max(score, (old @best).get(shift) else 0)
+  }
 
-  if not was_shown(shift, number) { keep_best(shift, score) }
+  // A best score that's kept already is never lost or lowered.
+  claim every other, was in old @best { @best.get(other) is some(now) and now >= was }
+
+  if not shown.has(mark(shift, number)) { @best[shift] = max(score, @best.get(shift) else 0) }
 }
 
-fn keep_best(shift: Shift, score: Int) {
-  @records.change(it => it.best[shift] = max(score, it.best.get(shift) else 0))
+pub fn note_cleared(shift: Shift, number: DealNumber, score: Int) {
+  // This looks afresh, since a tab can miss the news of another's mark.
+  shown = stored_marks()
+  @records.change(it => it.note_win(shift, number, score, shown))
+  @marks = shown
 }
 
 // Each deal for which a way has been shown is marked by a key of its own, which is never removed.
@@ -40,16 +51,11 @@ fn stored_marks() -> List<Text> {
 // This is for the views, which can't read the storage.
 pub fn is_marked(shift: Shift, number: DealNumber) -> Bool { @marks.has(mark(shift, number)) }
 
-// This looks afresh, since a tab can miss the news of another's mark.
-fn was_shown(shift: Shift, number: DealNumber) -> Bool {
-  @marks = stored_marks()
-  is_marked(shift, number)
-}
-
 // Returns false if the browser can't keep the mark.
 pub fn mark_shown(shift: Shift, number: DealNumber) -> Bool {
   _ = Storage.set(:local, mark(shift, number), "true")
-  was_shown(shift, number)
+  @marks = stored_marks()
+  is_marked(shift, number)
 }
 
 // A saved game is read only if it's a shift, and the page could have saved it.
