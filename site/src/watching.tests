@@ -1,4 +1,4 @@
-import test_tabs { BrowserTab, css }
+import test_tabs { BrowserTab, css, wait }
 import ./driver {
   advice, ask, best_scores, drawn, lines, notice, open_game, open_played, open_rush_hour,
   open_with_way, play, score, shunt, uncounted,
@@ -159,4 +159,19 @@ test "a way isn't shown unless the browser can remember that it was" {
   tab.set_storage_full(false)
   show_way(tab)
   expect is_way_up(tab)
+}
+
+test "steps can be taken while the cards are still rolling, but not by holding the key down" {
+  tab = open_with_way("", "{opening} 711")
+  tab.set_reduced_motion(false)
+  show_way(tab)
+  tab.key_down("n")
+  tab.key_repeat("n")
+  tab.key_up("n")
+  expect numbers_in(directions(tab)) == [16] and tab.count(css(".rolling")) == 1
+  for _ in 0..17 { tab.press("n") }
+  wait(5s)
+  expect notice(tab)[0] == "All trains away!" and score(tab) == "790"
+  tab.click("Undo")
+  expect directions(tab) == "1 step left. Next, move 1 card from track 7 to 1."
 }
