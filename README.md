@@ -7,6 +7,10 @@ A patience game in a railway roundhouse, where the only way to move a run of car
     stet prove
     stet release        # writes the site to site/dist
 
+## An open question for the owner
+
+**Should Show me work when the browser can't save anything?** For now it's refused there, with the reason. Otherwise a reload would forget that the deal had been shown, and it could set a best score. Asking and looking back still work.
+
 ## How to play
 
 Send out every train before the shed closes. **Teach me** starts three short lessons.
@@ -26,9 +30,23 @@ There are three shifts, of 6, 9 and 12 trains, each with 99,999 numbered deals a
 
 A game that was saved after an early call had filled the yard, which the first release allowed, opens as it stood just before that call. Any other save that breaks the rules can't be read. The page then starts Branch line deal 1, and says so under the board until you do something.
 
-Saving has a limit: a browser that's killed, or two tabs that save at the same instant, can lose the latest moves. There's no Redo, and a new deal can't be taken back.
+Saving has a limit: a browser that's killed, or two tabs that save at the same instant, can lose the latest moves. A killed browser can also forget a Show me from its last minute, and a tab that's still running an earlier release doesn't know about that rule. There's no Redo, and a new deal can't be taken back.
 
 The brief leaves some things open, and these are the readings here. "Out" is away from the turntable, toward a track's own door. Any run may go on any track that has room. Only the locomotive's facing decides whether a train leaves. A train that's made on the last turn leaves before the arrivals.
+
+## How often a way is found, and how fast
+
+These were measured on the built site in Chromium, on a machine with four cores, from the press to the answer on a freshly loaded page. No real phone was tried.
+
+| From the start of deals 1 to 100 | Ways found | Median time | Longest |
+|-|-|-|-|
+| Branch line | 100 | 0.04 s | 0.07 s |
+| Main line | 100 | 0.04 s | 0.07 s |
+| Rush hour | 100 | 0.05 s | 0.09 s |
+
+In twenty lost games of Rush hour, each of the full 75 steps, looking back took from 0.9 to 2.1 s. Finding no way, one step after the position that it offered, took up to 0.5 s.
+
+After each step the search keeps the 100 most promising positions, and if that fails it tries again with 2,500. So it can miss a way, most of all in a crowded yard, and it doesn't try for a high score. It runs as Wasm in a worker, which is downloaded at the first question. On a slow device or connection, a search is stopped after 3.5 s and counts as finding none. Looking back takes eight searches at most.
 
 ## What's proved
 
@@ -49,6 +67,10 @@ The brief leaves some things open, and these are the readings here. "Out" is awa
 - **Replaying a saved game ends just where its actions lead** from its deal, and gives no game if one of them is refused. Only a shift is ever loaded, and never a lesson. Recording an action comes to the same as playing it, and dropping the last, as Undo does, goes back to just where the game stood.
 - **Just the same saved games open as in the first release.** Each keeps all of its actions, apart from a last call that today's rules refuse. That goes by first_release.stet, which has the old rule for a call. Reading the text, and that the deals haven't changed, are only tested.
 - **An action's scenes show just what it did.** They're its transfer, if it has one, and then each departure and arrival in order, with the right cards and tracks. They end where playing the action ends.
+- **A way really wins from the position that it's checked against.** Every step is accepted, and the shed is cleared at the last step and not before, with just the score that's given. Neither the search nor the browser's storage is trusted. Their steps are checked on every call, by playing them on a copy of the game, and what's proved is that the check passes just the steps that win.
+- **A kept way is picked up only by a game that has followed it** from where it began. What's given is the rest of its steps, and they win from where that game stands.
+- **A win changes no best score if its deal is among those marked as shown,** and any other win counts. No win loses or lowers a best score. That the mark is saved before a way is shown, is different for each deal, and is read afresh at a win, is only tested.
+- **Looking back stops only when it has narrowed the game down to one step.** That it searches the right positions, and goes back to the one that it found, is only tested.
 
 The proofs stop at the page's vars and views. They take the deal as given, and the places on the board as plan.stet works them out. They say nothing about a call that panics.
 
@@ -56,6 +78,8 @@ The proofs stop at the page's vars and views. They take the deal as given, and t
 
 - That the search finds a hint whenever there is one, and one of the shortest. It has no limit at which it gives up. In small yards and in crowded ones, it's compared with trying every move, up to three moves deep. In real deals and crowded yards it's compared, four moves deep, with trying every first move, and it has to put back together trains that four random moves broke up.
 - That the search is quick, since the page waits for it. It usually looks at fewer than ten positions. The worst of 1.3 million searches in real deals, played into crowded yards, looked at about 7,000, which took a sixth of a second as JavaScript. Tests hold it to a budget.
+- That a way is found from the start of at least 95 of each shift's first 100 deals, and that looking back needs at most eight searches. The times above, the time limit, and what the page says if the search can't be loaded or finds nothing even from the start, were tried by hand.
+- That an answer lapses when the game changes, so that the way on offer is always for the position on the board, and when a way is shown, hidden and dropped.
 - The deck and the shuffle, and that each particular card is kept through a whole game. A checksum pins all 99,999 deals of each shift, with its pace, and an old saved game of each is loaded in the page.
 - That the page hands the rules the action that the player chose, and shows what they answer. That includes the wording of a hint, and where the cards are drawn during a scene.
 - All else that the page shows and does: previews, dragging, keys, lessons, the browser's storage, best scores and the layout on a phone. The sound's switch is tested, but not the sounds.
@@ -66,13 +90,13 @@ It's all in site/src, with each file's tests and styles beside it.
 
 | Part | Files |
 |-|-|
-| The rules, which have no vars or views | card, yard, train, game, rulebook, first_release, hint, outlook, search, prospect, deal, lesson, notation, playthrough, roster |
+| The rules, which have no vars or views | card, yard, train, game, rulebook, first_release, hint, outlook, search, prospect, way, trail, planner, sketch, hindsight, deal, lesson, notation, playthrough, roster |
 | Places, movement and wording, which have none either | plan, motion, words |
-| The page's state | session, playback, hand, keys, saves, screen, sound |
+| The page's state | session, inquiry, playback, hand, keys, saves, screen, sound |
 | The board | board, scenery, stall, card_art, arrivals, route, traffic |
 | The rest of the page | app, panel, guidance, ending, new_game, help |
 
-A saved game is its deal and its list of actions, which are played again to load it. So a change to the shuffle or to a shift's pace would change the games that people have saved, and deal.tests and saves.tests fail at one.
+A saved game is its deal and its list of actions, which are played again to load it. So a change to the shuffle or to a shift's pace would change the games that people have saved, and deal.tests and saves.tests fail at one. The way that the game is on, and the mark of each deal that's been shown, are saved under keys of their own.
 
 Of Stet's parts, the page uses the look, icons, dialog, shortcuts and extra/sortable/dragging. It leaves out these:
 
