@@ -9,7 +9,7 @@ A patience game in a railway roundhouse, where the only way to move a run of car
 
 ## An open question for the owner
 
-**Should Show me work when the browser can't save anything?** For now it's refused there, with the reason. Otherwise a reload would forget that the deal had been shown, and it could set a best score. Asking and looking back still work.
+**Should Auto-call hold back while you follow a way that's shown?** For now it does, unless that call is the way's own next step. A way must win in just its steps and with just its score, and a call that it didn't plan would take the game off it.
 
 ## How to play
 
@@ -18,13 +18,14 @@ Send out every train before the shed closes. **Teach me** starts three short les
 - **Move.** Pick a card and then another track, or drag it there. The cards between it and the turntable go too. They land in reverse order, each facing the other way. The table holds four cards, and a track holds six.
 - **Trains.** A locomotive that's marked 1–3 leaves when it stands at a door, facing out, with wagons 1, 2 and 3 of its color behind it. Anything behind those rolls up to the door. Each wagon earns 20, and 10 more if it faces forward.
 - **Arrivals.** After every five or six turns, four cards come in, each where its dotted copy shows. If one finds its track full, or they leave every track full, the yard jams and you lose. A line under the board warns of both for as long as the game is on, along with anything that's said about a held card, a hint, a refusal or a lesson. There's always room for the two, so the board never moves. Calling them early earns 15 for each turn that you give up. That's refused, with the reason, just when they would jam the yard.
+- **Auto-call.** While this switch is on, a move of yours that sends out a train is followed by one early call, just as if you'd pressed Call early. The line under the board says so, with the points. Nothing is called if the move brought in the arrivals by itself, if no cards are left to come, if the call would be refused, or if it would take the game off a way that's shown in that tab. A call that's missed isn't made up later, and a train that leaves as cards come in calls nothing. The call is a step of its own, so one Undo takes back just the call. Turning the switch on, reloading and Undo never call anything. It's off at first, the browser remembers it, and all its tabs share it.
 - **Closing.** After the last arrivals, the clock counts down to closing. If you clear the shed, each turn to spare earns 5.
 - **Hints.** The button lights when four moves or fewer can send out a train before the next arrivals, or before closing, and leave a way through those arrivals. Either they come in straight after the last move without a jam, or some play in the turns that are left gets them in. That play isn't part of the hint, so a hint may leave a booked track full for you to clear. It's always one of the shortest such hints, and promises nothing about later batches or about winning. Hints and Undo are free.
 - **Can I win?** In a shift, this looks for a way from here to a cleared shed, knowing all the cards to come. Each step is a move or an early call. Within five seconds it gives the way's steps and final score, or says that it found none, which doesn't mean that there is none. You can play on while it looks. A search or an answer lapses when the game changes, in any tab.
 - **Show me** comes with a yes. It points out the way's next step, which you can make yourself or by **Next step**. The way stays up while you follow it, and Undo steps back along it as far as where it began. Any other change to the game drops it, a restart included. You can hide it, and showing a hint hides it. While you're still on it, asking again gives the rest of it, even after a reload.
 - **Look back** is offered when no way is found, and on a lost game's notice. Within thirty seconds it finds an earlier position that has a way, where it found none one step later, or says that it found none even from the start. Nothing changes until you accept, which is like so many Undos and leaves the yes on show.
-- **Best scores.** Asking and looking back are free. But once you've pressed Show me, that deal of that shift never sets a best score in this browser. Best scores that are already kept stay.
-- **Keys.** Press a track's number once for each card, and then the number of the track to take them to. Escape puts them down, C calls early, H shows the hint, W asks whether you can win, N takes the next step of a way that's shown, and U undoes.
+- **Best scores.** Asking and looking back are free. But once you've pressed Show me, that deal of that shift never sets a best score in this browser. Best scores that are already kept stay. If the browser can't save that you've been shown the deal, Show me is refused, with the reason.
+- **Keys.** Press a track's number once for each card, and then the number of the track to take them to. Escape puts them down, C calls early, A turns Auto-call on or off, H shows the hint, W asks whether you can win, N takes the next step of a way that's shown, and U undoes.
 
 There are three shifts, of 6, 9 and 12 trains, each with 99,999 numbered deals and a deal of the day. Deals are shuffled, so some may not be winnable. The browser keeps your game and your best winning scores. All its tabs share one game, and a tab that has fallen behind catches up in place of taking your move.
 
