@@ -49,8 +49,8 @@ body { background: var(--night); }
 .tools button { flex: auto; min-height: 2.6rem; }
 .tools :is(.call, .ask) { flex-basis: 100%; }
 
-.menu { display: flex; gap: 0.5rem; margin-top: auto; }
-.menu button:not(.icon) { flex: auto; }
+.menu { display: grid; grid-template-columns: auto auto max-content; gap: 0.5rem; margin-top: auto; }
+.auto-call { grid-column: 1 / -1; justify-self: end; }
 
 dialog { border: 1px solid var(--line); background: var(--panel); color: var(--cream); }
 dialog h2 { color: var(--brass); font: 700 1.7rem var(--font-heading); }

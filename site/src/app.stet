@@ -43,6 +43,15 @@ view Page() {
       <Departures shown={session.shown}/>
       <Score shown={session.shown}/>
       <div class="menu" role="presentation" on.click={session.note_activity()}>
+        <label class="auto-call">
+          <input
+            type="checkbox"
+            role="switch"
+            checked={session.is_auto_call_on}
+            on.change={session.toggle_auto_call()}
+          />
+          "Auto-call"
+        </label>
         if session.story.setup is :lesson(_) {
           <button on.click={session.leave_lesson()}>"Leave the lesson"</button>
         } else {

@@ -5,12 +5,13 @@ import ./inquiry
 import ./session
 import ./yard { Track, track_count }
 
-pub type Shortcut = track(Track) | put_down | call_early | hint | ask | next_step | undo
+pub type Shortcut = track(Track) | put_down | call_early | auto_call | hint | ask | next_step | undo
 
 // These are the ones that the help lists. It explains the tracks' keys in a sentence.
 pub const named: List<Command<Shortcut>> = [
   Command { id: :put_down, label: "Put the cards down", keys: "escape" },
   Command { id: :call_early, label: "Call the arrivals early", keys: "c" },
+  Command { id: :auto_call, label: "Turn Auto-call on or off", keys: "a" },
   Command { id: :hint, label: "Show or hide the hint", keys: "h" },
   Command { id: :ask, label: "Can I win?", keys: "w" },
   Command { id: :next_step, label: "Take the way's next step", keys: "n" },
@@ -36,6 +37,7 @@ pub fn press(key: KeyEvent) {
     :track(track) => session.choose_track(track)
     :put_down => hand.cancel()
     :call_early => session.call_early()
+    :auto_call => session.toggle_auto_call()
     :hint => session.toggle_hint()
     :ask => inquiry.ask()
     :next_step => inquiry.take_step()

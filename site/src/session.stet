@@ -1,8 +1,9 @@
 // The game that's being played, and the cards that the player has in hand.
 import storage
-import ./game { Action }
+import ./auto_call
+import ./game { Action, points_per_early_turn }
 import ./inquiry
-import ./motion
+import ./motion { Scene }
 import ./playback
 import ./playthrough { Playthrough, Setup }
 import ./saves
@@ -20,6 +21,9 @@ live saved = storage.slot(
   from_text: saves.read_game,
   on.outside_change: follow_other_tab(),
 )
+
+live auto_call_switch = storage.slot("turntable.auto_call", false)
+pub live is_auto_call_on = @auto_call_switch.value
 
 // A lesson is played on the side, so that the saved game is still there after it.
 var practice: Playthrough? = none
@@ -147,22 +151,47 @@ pub fn call_early() {
   }
 }
 
+pub fn toggle_auto_call() {
+  note_activity()
+  @auto_call_switch.set(not @is_auto_call_on)
+}
+
 // The action has to be one that the rules allow.
 pub fn perform(action: Action) {
-  scenes = motion.scenes_of(@current, action) catch _ { panic("the action was checked already") }
+  // A tab can miss the news that another has turned the switch.
+  @auto_call_switch.read_again()
+  outcome = outcome_of(action) catch _ { panic("the action was checked already") }
   let_go()
 
   // A hint stays up for as long as the player follows it.
   @is_hint_wanted = @shown_hint is some(followed)
     and followed.moves.size > 1
     and action == :transfer(followed.moves[0])
-  record(Playthrough { ..@story, actions: @story.actions + [action] }) catch _ { return catch_up() }
+
+  // A move and its automatic call are saved together, so no other tab can come between them.
+  latest = Playthrough { ..@story, actions: @story.actions + outcome.steps }
+  record(latest) catch _ { return catch_up() }
   if @current.ending() == :cleared and @story.setup is :shift(shift, number) {
     saves.note_cleared(shift, number, @current.score())
   }
 
-  @news = words.news(scenes)
-  playback.play(scenes)
+  @news = outcome.news
+  playback.play(outcome.scenes)
+}
+
+// What there is to record, to show and to say for an action, with any automatic call after it.
+data Outcome { steps: List<Action>, scenes: List<Scene>, news: Text? }
+
+fn outcome_of(action: Action) -> Outcome {
+  steps = auto_call.steps_for(@current, action, @is_auto_call_on, inquiry.shown_way?.steps else [])
+  scenes = motion.scenes_of(@current, action)
+  [_, call] = steps else return Outcome { steps, scenes, news: words.news(scenes) }
+
+  var moved = copy @current
+  moved.play(action)
+  arrivals = motion.scenes_of(moved, call)
+  bonus = moved.turns_left * points_per_early_turn
+  Outcome { steps, scenes: scenes + arrivals, news: words.news_with_call(scenes, bonus, arrivals) }
 }
 
 pub fn undo() {

@@ -119,8 +119,7 @@ pub fn ending_reason(ended: Game, ending: Ending) -> Text {
   }
 }
 
-// What followed from an action, or none if it was only a transfer.
-pub fn news(scenes: [Scene]) -> Text? {
+fn departures(scenes: [Scene]) -> List<Text> {
   var sentences = List<Text>()
   for scene in scenes {
     if scene.motion is :departure(_, left) {
@@ -128,10 +127,23 @@ pub fn news(scenes: [Scene]) -> Text? {
     }
   }
 
+  sentences
+}
+
+// What followed from an action, or none if it was only a transfer.
+pub fn news(scenes: [Scene]) -> Text? {
+  var sentences = departures(scenes)
   arrivals = scenes.count(scene => scene.motion is :arrival(_))
   if arrivals > 0 {
     sentences.push("{arrivals.with_noun("card has", "cards have")} come in.")
   }
 
   if sentences.is_empty() { none } else { sentences.join(" ") }
+}
+
+fn called(bonus: Int) -> Text { "The arrivals were called, for {bonus} points." }
+
+// What followed from a move, and then from its automatic call.
+pub fn news_with_call(of_move: [Scene], bonus: Int, of_call: [Scene]) -> Text {
+  (departures(of_move) + [called(bonus)] + departures(of_call)).join(" ")
 }
