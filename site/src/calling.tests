@@ -2,7 +2,9 @@
 import json
 import test_tabs { BrowserTab, css, wait }
 import ./deal { DealNumber, Shift }
-import ./driver { advice, card, drawn, lines, open_game, open_played, play, score }
+import ./driver {
+  advice, ask, best_scores, lines, notice, open_game, open_played, open_with_way, play, score,
+}
 import ./stories { story_of }
 
 with test_tabs
@@ -131,7 +133,7 @@ test "a game and a best score from before the switch open as they were, with it 
   )
   tab.store(:local, "turntable.records", `{"best":[["branch",700]]}`)
   tab.reload()
-  expect figures(tab) == after_the_move and driver.best_scores(tab) == ["Best 700"]
+  expect figures(tab) == after_the_move and best_scores(tab) == ["Best 700"]
 }
 
 test "the keys work while the switch has the focus, and A leaves the cards in hand" {
@@ -156,4 +158,96 @@ test "the called cards roll in after the train has gone" {
   expect tab.count(css(".rolling")) == 1 and tab.count(css(".queued")) == 3
   wait(3s)
   expect tab.count(css(".rolling")) == 0 and figures(tab) == after_the_call
+}
+
+test "a call is told of beside a warning about the batch after it, until the next step" {
+  tab = open_switched_on(:rush, 2, "133 421 212")
+  play(tab, "411")
+  expect tab.count(css("#track-3 .standing")) == 6 and tab.texts(css(".tag")).has("3")
+  warning = "There's no room for the next arrival on track 3. Make some, or the yard will jam."
+  expect lines(tab) == [warning, "The arrivals were called, for 15 points."]
+  play(tab, "211")
+  expect lines(tab) == [warning]
+}
+
+test "a call that clears the shed is told of, and sets the best score with its bonus" {
+  tab = open_switched_on(
+    :branch,
+    45,
+    "252 321 641 583 832 412 364 781 864 173 781 452 132 732 584 842",
+  )
+  play(tab, "413")
+  expect lines(tab) == ["The arrivals were called, for 15 points. All trains away!"]
+  expect score(tab) == "605" and best_scores(tab) == ["Best 605"]
+}
+
+// The fourth step sends out a train, with two turns left.
+const way_without_calls =
+  "252 121 141 483 831 343 651 641 211 512 122 761 161 683 211 513 242 461 622 432"
+
+fn show_with_switch_on(tab: BrowserTab) -> ignorable Text {
+  tab.press("a")
+  promise = ask(tab)
+  tab.click("Show me")
+  promise
+}
+
+test "a way that's shown still wins in just its steps and with just its score" {
+  set_time_limit(120s)
+  tab = open_with_way("", way_without_calls, number: 27)
+  promise = show_with_switch_on(tab)
+  is_by_hand = each(false, true)
+  for done, move in way_without_calls.words().list() {
+    expect advice(tab).contains("{(20 - done).with_noun("step", "steps")} left.")
+    if is_by_hand { play(tab, move) } else { tab.press("n") }
+  }
+
+  expect notice(tab)[0] == "All trains away!"
+  expect promise.starts_with("Yes, in 20 steps, with {score(tab)} points.")
+}
+
+test "a move that leaves the way, or follows one that's hidden, calls as any other does" {
+  tab = open_with_way("", way_without_calls, number: 27)
+  show_with_switch_on(tab)
+  (is_hidden, moves, bonus) = each((false, "382", 75), (true, "252 121 141 483", 30))
+  if is_hidden { tab.click("Hide") }
+  play(tab, moves)
+  expect advice(tab).ends_with("The arrivals were called, for {bonus} points.")
+  expect figures(tab)[2] == "8 cards still to come" and not tab.is_visible("Next step")
+}
+
+// The call leaves three booked tracks full, so this has about the longest texts that there are.
+fn open_way_with_a_call() -> BrowserTab {
+  steps =
+    "741 C 681 274 571 621 344 622 631 324 581 763 171 511 532 434 851 423 251 723 242 743 322"
+      + " 343 574 541 151 453 432 831 231 431 641 244 434 761 134 141 642 673 621 813 123 811 851"
+      + " 712 312 322 132 322"
+  open_with_way("C C C 453 141 763", steps, shift: :rush, number: 48)
+}
+
+test "a call that's the way's own next step is made, and the way goes on after it" {
+  tab = open_way_with_a_call()
+  show_with_switch_on(tab)
+  tab.press("n")
+  next = "Next, move 1 card from track 6 to 8."
+  expect lines(tab)[1..] == ["The arrivals were called, for 15 points. 48 steps left. {next}"]
+  expect ask(tab).starts_with("Yes, in 48 steps")
+  tab.click("Undo")
+  expect lines(tab).last() == "49 steps left. Next, call the arrivals early."
+}
+
+test "word of a call moves neither the board nor the tools, beside a warning and a way" {
+  set_time_limit(120s)
+  tab = open_way_with_a_call()
+  show_with_switch_on(tab)
+  for (width, height) in [
+    (360, 640), (390, 844), (320, 568), (640, 360), (844, 390), (800, 600), (1280, 800),
+  ] {
+    tab.resize(width, height)
+    before = tab.bounding_boxes(css("#board, .guidance, .tools"))
+    tab.press("n")
+    expect lines(tab).size == 2 and advice(tab).contains("were called")
+    expect tab.bounding_boxes(css("#board, .guidance, .tools")) == before
+    for _ in 0..2 { tab.press("u") }
+  }
 }

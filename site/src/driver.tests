@@ -88,10 +88,10 @@ pub fn ask(tab: BrowserTab) -> ignorable Text {
   lines(tab).last() else panic("nothing is said")
 }
 
-// Opens Branch line deal 29, as if these steps had been found after those had been played.
-pub fn open_with_way(played: Str, steps: Str) -> BrowserTab {
-  tab = open_played(:branch, 29, played)
-  found = Trail { from: story_of(:branch, 29, played), steps: steps_of(steps) }
+// Opens a deal as if these steps had been found after those had been played.
+pub fn open_with_way(played: Str, steps: Str, shift: Shift = :branch, number: DealNumber = 29) -> BrowserTab {
+  tab = open_played(shift, number, played)
+  found = Trail { from: story_of(shift, number, played), steps: steps_of(steps) }
   tab.store(:local, "turntable.way", json.encode(found))
   tab
 }

@@ -30,7 +30,8 @@
 .stepping { grid-template-columns: minmax(0, 50rem) auto; }
 
 p { margin: 0; }
-button { flex: none; min-height: 2rem; }
+/* A full 2rem is a hair taller than the two small lines that are kept for it. */
+button { flex: none; min-height: 1.99rem; }
 .warning { color: var(--brass); }
 .complaint { color: var(--stop); }
 

@@ -54,20 +54,28 @@ view Choices() {
 fn next_step() -> Text? {
   if session.complaint is some(complaint) { return complaint }
   if session.is_save_lost { return words.unreadable_save }
-  if session.shown.ending() is some(ending) { return words.ending_title(ending) }
+  if session.shown.ending() is some(ending) { return after_any_call(words.ending_title(ending)) }
   if session.shown_hint is some(hint) { return words.hint_steps(hint) }
-  if inquiry.shown_way is some(shown) { return words.way_ahead(shown, inquiry.answer is not none) }
+  if inquiry.shown_way is some(shown) {
+    return after_any_call(try words.way_ahead(shown, inquiry.answer is not none))
+  }
+
   if inquiry.answer is some(answer) { return words.answer(answer) }
   if session.story.setup is :lesson(taught) { return lesson.brief(taught) }
   if session.held is some(run) {
     return "{run.count.with_noun("card", "cards")} from {words.track_name(run.track)}. Now choose another track."
   }
 
-  if @is_jam_coming { return none }
+  if @is_jam_coming { return session.call_bonus.map(words.called) }
   if session.news is some(news) { return news }
   if session.story.actions.is_empty() {
     return "Move a locomotive to a door, facing out, with its wagons behind it in order."
   }
 
   "Pick a card. It moves with all those between it and the turntable."
+}
+
+// An automatic call is told of even when there's no room for the rest of the news.
+fn after_any_call(line: Str) -> Text {
+  if session.call_bonus is some(bonus) { "{words.called(bonus)} {line}" } else { line }
 }

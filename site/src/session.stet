@@ -52,6 +52,9 @@ pub live is_save_lost = @is_newcomer and @saved.is_unreadable and not @has_acted
 // What followed from the last action.
 pub var news: Text? = none
 
+// What that action's automatic call earned, if it had one.
+pub var call_bonus: Int? = none
+
 // This follows from the game, so it can never be left over from an earlier position.
 pub live hint = search.find_hint(@current)
 
@@ -176,11 +179,12 @@ pub fn perform(action: Action) {
   }
 
   @news = outcome.news
+  @call_bonus = outcome.bonus
   playback.play(outcome.scenes)
 }
 
 // What there is to record, to show and to say for an action, with any automatic call after it.
-data Outcome { steps: List<Action>, scenes: List<Scene>, news: Text? }
+data Outcome { steps: List<Action>, scenes: List<Scene>, news: Text?, bonus: Int? = none }
 
 fn outcome_of(action: Action) -> Outcome {
   steps = auto_call.steps_for(@current, action, @is_auto_call_on, inquiry.shown_way?.steps else [])
@@ -191,7 +195,8 @@ fn outcome_of(action: Action) -> Outcome {
   moved.play(action)
   arrivals = motion.scenes_of(moved, call)
   bonus = moved.turns_left * points_per_early_turn
-  Outcome { steps, scenes: scenes + arrivals, news: words.news_with_call(scenes, bonus, arrivals) }
+  said = words.news_with_call(scenes, bonus, arrivals)
+  Outcome { steps, scenes: scenes + arrivals, news: said, bonus }
 }
 
 pub fn undo() {
@@ -261,6 +266,7 @@ fn clear_board() {
   playback.skip()
   let_go()
   @news = none
+  @call_bonus = none
   @is_hint_wanted = false
 }
 
@@ -271,6 +277,7 @@ pub fn read_again() { @saved.read_again() }
 pub fn hush() {
   note_activity()
   @complaint = none
+  @call_bonus = none
   @is_hint_wanted = false
 }
 

@@ -141,7 +141,7 @@ pub fn news(scenes: [Scene]) -> Text? {
   if sentences.is_empty() { none } else { sentences.join(" ") }
 }
 
-fn called(bonus: Int) -> Text { "The arrivals were called, for {bonus} points." }
+pub fn called(bonus: Int) -> Text { "The arrivals were called, for {bonus} points." }
 
 // What followed from a move, and then from its automatic call.
 pub fn news_with_call(of_move: [Scene], bonus: Int, of_call: [Scene]) -> Text {
