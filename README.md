@@ -31,7 +31,7 @@ There are three shifts, of 6, 9 and 12 trains, each with 99,999 numbered deals a
 
 A game that was saved after an early call had filled the yard, which the first release allowed, opens as it stood just before that call. Any other save that breaks the rules can't be read. The page then starts Branch line deal 1, and says so under the board until you do something.
 
-Saving has a limit: a browser that's killed, or two tabs that save at the same instant, can lose the latest moves. A killed browser can also forget a Show me from its last minute, and a tab that's still running an earlier release doesn't know about that rule. There's no Redo, and a new deal can't be taken back.
+Saving has a limit: a browser that's killed, or two tabs that save at the same instant, can lose the latest moves. A killed browser can also forget a Show me from its last minute, and a tab that's still running an earlier release doesn't know about that rule, or about Auto-call. There's no Redo, and a new deal can't be taken back.
 
 The brief leaves some things open, and these are the readings here. "Out" is away from the turntable, toward a track's own door. Any run may go on any track that has room. Only the locomotive's facing decides whether a train leaves. A train that's made on the last turn leaves before the arrivals.
 
@@ -58,6 +58,7 @@ After each step the search keeps the 100 most promising positions, and if that f
 - **The game accepts every allowed action on the player's turn,** and no other. Until it has ended there's always one to take, and after that there's none.
 - **An action does what the rulebook says, and nothing more.** A transfer uses exactly one turn. An early call gives up the turns that are left, and moves no card that was on a track. Then only departures and arrivals follow, and they always come to an end.
 - **Calling early never jams the yard.** On the player's turn it's refused only if it would, or if there's nothing to call.
+- **An automatic call follows just the moves that it should,** by the rule above, and with the switch off nothing is added. It's the same action as a call by hand, so it never jams the yard, and earns the bonus for just the turns that the move left. A move and its call bring in one batch at most between them, and never leave a way whose next step is that move. That the page gives this rule the switch and the way that's shown, saves its steps and says the right bonus, is only tested.
 - **Only a train that's ready leaves,** and it does so before any card arrives or the player moves again.
 - **Cards arrive only when the turns have run out,** in their booked order and one batch at most, and then the clock restarts. An early call brings in its whole batch, as long as no two of those cards are booked for one track. That no deal books them so is only tested, for every deal.
 - **The number of cards never changes,** counting those to come, those on the tracks and those that have left.
@@ -81,6 +82,7 @@ The proofs stop at the page's vars and views. They take the deal as given, and t
 - That the search is quick, since the page waits for it. It usually looks at fewer than ten positions. The worst of 1.3 million searches in real deals, played into crowded yards, looked at about 7,000, which took a sixth of a second as JavaScript. Tests hold it to a budget.
 - That a way is found from the start of at least 95 of each shift's first 100 deals, and that looking back needs at most eight searches. The times above, the time limit, and what the page says if the search can't be loaded or finds nothing even from the start, were tried by hand.
 - That an answer lapses when the game changes, so that the way on offer is always for the position on the board, and when a way is shown, hidden and dropped.
+- That tabs share the Auto-call switch, and that turning it on, reloading and Undo call nothing.
 - The deck and the shuffle, and that each particular card is kept through a whole game. A checksum pins all 99,999 deals of each shift, with its pace, and an old saved game of each is loaded in the page.
 - That the page hands the rules the action that the player chose, and shows what they answer. That includes the wording of a hint, and where the cards are drawn during a scene.
 - All else that the page shows and does: previews, dragging, keys, lessons, the browser's storage, best scores and the layout on a phone. The sound's switch is tested, but not the sounds.
@@ -91,13 +93,13 @@ It's all in site/src, with each file's tests and styles beside it.
 
 | Part | Files |
 |-|-|
-| The rules, which have no vars or views | card, yard, train, game, rulebook, first_release, hint, outlook, search, prospect, way, trail, planner, sketch, hindsight, deal, lesson, notation, playthrough, roster |
+| The rules, which have no vars or views | card, yard, train, game, rulebook, first_release, auto_call, hint, outlook, search, prospect, way, trail, planner, sketch, hindsight, deal, lesson, notation, playthrough, roster |
 | Places, movement and wording, which have none either | plan, motion, words |
 | The page's state | session, inquiry, playback, hand, keys, saves, screen, sound |
 | The board | board, scenery, stall, card_art, arrivals, route, traffic |
 | The rest of the page | app, panel, guidance, ending, new_game, help |
 
-A saved game is its deal and its list of actions, which are played again to load it. So a change to the shuffle or to a shift's pace would change the games that people have saved, and deal.tests and saves.tests fail at one. The way that the game is on, and the mark of each deal that's been shown, are saved under keys of their own.
+A saved game is its deal and its list of actions, which are played again to load it. So a change to the shuffle or to a shift's pace would change the games that people have saved, and deal.tests and saves.tests fail at one. An automatic call is saved as an ordinary call, so the switch has no say in how a game loads. The switch, the way that the game is on, and the mark of each deal that's been shown, are saved under keys of their own.
 
 Of Stet's parts, the page uses the look, icons, dialog, shortcuts and extra/sortable/dragging. It leaves out these:
 

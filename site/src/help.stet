@@ -38,6 +38,9 @@ pub view Help(on.close) {
     <p>
       "Every few turns, the four dotted cards arrive. If one finds its track full, or they fill every track, the yard jams and the game is lost. Call them early, and you get {points_per_early_turn} for each turn that you give up. A call that would jam the yard is refused. After the last of them, the clock counts down to closing, and each turn that you have to spare earns {points_per_spare_turn}."
     </p>
+    <p>
+      "With “Auto-call” on, a move that sends out a train also calls the next arrivals early, for the same bonus. It calls one batch, and none if the move brought the cards in itself or the call would be refused. Nor will it take you off a way that you're being shown. The call is a step of its own, so one Undo takes back just the call."
+    </p>
 
     <h3>"Take a hint"</h3>
     <p>
