@@ -50,8 +50,11 @@ pub fn steps_for(start: Game, action: Action, is_on: Bool, way: [Action]) -> Lis
 
   var after = copy start
   after.play(action)
+
+  // The move adds nothing to the bonus, and the call adds the turns that are left after it.
   proof only_a_call_earns(now, action)
   proof only_a_call_earns(after.position(), :call_early)
+
   is_invited = action is :transfer(_)
     and after.departed.size > start.departed.size
     and after.expected.size == start.expected.size

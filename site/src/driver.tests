@@ -89,7 +89,12 @@ pub fn ask(tab: BrowserTab) -> ignorable Text {
 }
 
 // Opens a deal as if these steps had been found after those had been played.
-pub fn open_with_way(played: Str, steps: Str, shift: Shift = :branch, number: DealNumber = 29) -> BrowserTab {
+pub fn open_with_way(
+  played: Str,
+  steps: Str,
+  shift: Shift = :branch,
+  number: DealNumber = 29,
+) -> BrowserTab {
   tab = open_played(shift, number, played)
   found = Trail { from: story_of(shift, number, played), steps: steps_of(steps) }
   tab.store(:local, "turntable.way", json.encode(found))
