@@ -51,30 +51,45 @@ After each step the search keeps the 100 most promising positions, and if that f
 
 ## What's proved
 
-`stet prove` shows these for every position and every action. rulebook.stet has the rules of a whole game, written plainly, and most of them are proved against it.
+`stet prove` shows these for every position and every action, which is a move or an early call. Most are proved against rulebook.stet, which has the rules of a whole game, written plainly.
 
-- **A transfer reverses the moved cards' order and facing exactly.** They land behind what was on the track, and no other card changes. A move that's refused changes nothing.
-- **A transfer never exceeds the table's or a track's capacity.** The yard accepts it just when it takes one to four cards to another track that has room. Nothing else can put a seventh card on a track either.
-- **The game accepts every allowed action on the player's turn,** and no other. Until it has ended there's always one to take, and after that there's none.
-- **An action does what the rulebook says, and nothing more.** A transfer uses exactly one turn. An early call gives up the turns that are left, and moves no card that was on a track. Then only departures and arrivals follow, and they always come to an end.
-- **Calling early never jams the yard.** On the player's turn it's refused only if it would, or if there's nothing to call.
-- **An automatic call follows just the moves that it should,** by the rule above, and with the switch off nothing is added. It's the same action as a call by hand, so it never jams the yard, and earns the bonus for just the turns that the move left. A move and its call bring in one batch at most between them, and never leave a way whose next step is that move. That the page gives this rule the switch and the way that's shown, saves its steps and says the right bonus, is only tested.
-- **Only a train that's ready leaves,** and it does so before any card arrives or the player moves again.
-- **Cards arrive only when the turns have run out,** in their booked order and one batch at most, and then the clock restarts. An early call brings in its whole batch, as long as no two of those cards are booked for one track. That no deal books them so is only tested, for every deal.
+The proofs cover the rules, and not the page that uses them. That the page hands a rule the right game and action, and then shows and saves its answer, is only tested. So are the deals, and where the cards are drawn. The proofs also say nothing about code that panics.
+
+**The game**
+
+- **A move reverses its cards' order and facing exactly.** They land behind what was on the track, and no other card changes. A move that's refused changes nothing.
+- **A move never exceeds the table's or a track's capacity.** It's allowed just when it takes one to four cards to another track that has room. Nothing else can put a seventh card on a track either.
+- **On your turn, every allowed action is accepted,** and no other. Until the game has ended there's always one to take, and after that there's none.
+- **An action does what the rules say, and nothing more.** A move uses exactly one turn. An early call gives up the turns that are left, and moves no card that was on a track. Then only departures and arrivals follow, and they always come to an end.
+- **Only a train that's ready leaves,** and it does so before any card arrives or you move again.
+- **Cards arrive only when the turns have run out,** in their booked order and one batch at most, and then the clock restarts. An early call brings in its whole batch, as long as no two of its cards are booked for one track. That no deal books them so is only tested, for every deal.
 - **The number of cards never changes,** counting those to come, those on the tracks and those that have left.
-- **A game is won just when every card has come and gone,** and jams just when a card that's due has no room, or every track is full. The shed closes only when the turns after the last arrivals have run out, and no game ends before a train that's ready has left. The score is the sum that's given above.
-- **The check behind the jam warning is exact.** It says yes just when the game would jam if the turns ran out now. That the page shows the warning, and what it says, are only tested.
-- **A hint really sends out its train before the next arrivals.** Played one at a time, each of its moves is accepted, and no card arrives and no train leaves until the last. Then the train that it names joins the departures before anything else happens.
-- **After a hint, you can still get through the arrivals that were next.** They come in without a jam, either at once or after some play that the rules allow. The search isn't trusted for either promise. Its answer is checked on every call, by playing it on a copy of the game, and what's proved is that the check passes just those lists of up to four moves that keep both.
-- **Replaying a saved game ends just where its actions lead** from its deal, and gives no game if one of them is refused. Only a shift is ever loaded, and never a lesson. Recording an action comes to the same as playing it, and dropping the last, as Undo does, goes back to just where the game stood.
-- **Just the same saved games open as in the first release.** Each keeps all of its actions, apart from a last call that today's rules refuse. That goes by first_release.stet, which has the old rule for a call. Reading the text, and that the deals haven't changed, are only tested.
-- **An action's scenes show just what it did.** They're its transfer, if it has one, and then each departure and arrival in order, with the right cards and tracks. They end where playing the action ends.
-- **A way really wins from the position that it's checked against.** Every step is accepted, and the shed is cleared at the last step and not before, with just the score that's given. Neither the search nor the browser's storage is trusted. Their steps are checked on every call, by playing them on a copy of the game, and what's proved is that the check passes just the steps that win.
-- **A kept way is picked up only by a game that has followed it** from where it began. What's given is the rest of its steps, and they win from where that game stands.
-- **A win changes no best score if its deal is among those marked as shown,** and any other win counts. No win loses or lowers a best score. That the mark is saved before a way is shown, is different for each deal, and is read afresh at a win, is only tested.
-- **Looking back stops only when it has narrowed the game down to one step.** That it searches the right positions, and goes back to the one that it found, is only tested.
+- **A game is won just when every card has come and gone.** It jams just when a card that's due has no room, or every track is full. The shed closes only when the turns after the last arrivals have run out. No game ends before a train that's ready has left.
+- **The score is the sum that's given under "How to play".**
+- **The check behind the jam warning is exact.** It says yes just when the game would jam if the turns ran out now.
+- **An action's animation has just what the action did:** its move, if it has one, and then each departure and arrival in order, with the right cards and tracks.
 
-The proofs stop at the page's vars and views. They take the deal as given, and the places on the board as plan.stet works them out. They say nothing about a call that panics.
+**Calling early**
+
+- **Calling early never jams the yard.** On your turn it's refused only if it would, or if there's nothing to call.
+- **Auto-call adds a call after just the moves that "How to play" says,** and adds nothing with the switch off. It's the same action as a call by hand, so it never jams the yard, and earns the bonus for just the turns that the move left. A move and its call bring in one batch at most between them. If the move is the next step of a way that's shown, the call never takes you off that way.
+
+**Hints and ways to win**
+
+The searches aren't proved. What one finds is checked on every call, by playing it on a copy of the game, and it's those checks that are proved. So a hint or a way that's offered is right, but that one is found at all is only tested.
+
+- **A hint really sends out its train before the next arrivals.** Each of its moves is accepted, and no card arrives and no train leaves until the last. Then the train that it names is the first to go.
+- **After a hint, you can still get through the arrivals that were next.** They come in without a jam, either at once or after some play that the rules allow.
+- **A way really wins from the position that it was checked against.** Every step is accepted, and the shed is cleared at the last step and not before, with just the score that's given. That it lapses when the game changes is only tested.
+- **A saved way is offered again only if you've followed it** from where it began. You get the rest of its steps, and they win from where you stand.
+- **The checks turn down nothing that's right:** no hint of up to four moves that keeps both promises, and no steps that win.
+- **Look back has only its narrowing down proved.** Each position that it picks lies between one where a way was found, if there's been one, and one where none was. It has no more to pick just when no position is left between them. That it searches those positions, and takes you back to the right one, is only tested. A later position may still be winnable, since a search can miss a way or run out of time.
+
+**Saved games and best scores**
+
+- **Replaying a saved game ends just where its actions lead** from its deal, and gives no game if one of them is refused. Adding an action to it comes to the same as playing that action, and without its last action it ends just where the game stood before. That Undo drops just that one action is only tested.
+- **Every list of actions that the first release allowed still opens, and no other.** Each opens whole, apart from a last call that today's rules refuse. first_release.stet has the old rule. A lesson is never loaded in place of a shift. Reading the saved text into that list, and that the deals haven't changed, are only tested.
+- **Recording a win never loses or lowers a best score.** It changes nothing if the deal is marked as shown, and otherwise keeps the higher of the new score and that shift's best. It's only tested that each win is recorded, that "Show me" marks that deal and no other, and that the marks are read afresh at a win. "How to play" gives two cases in which a mark is missed, under the limits of saving.
 
 ## What's only tested
 
