@@ -7,10 +7,6 @@ A patience game in a railway roundhouse, where the only way to move a run of car
     stet prove
     stet release        # writes the site to site/dist
 
-## An open question for the owner
-
-**Should Auto-call hold back while you follow a way that's shown?** For now it does, unless that call is the way's own next step. A way must win in just its steps and with just its score, and a call that it didn't plan would take the game off it.
-
 ## How to play
 
 Send out every train before the shed closes. **Teach me** starts three short lessons.
