@@ -53,6 +53,8 @@ pub fn on_track(tab: BrowserTab, number: Int) -> Text { drawn(tab, "#track-{numb
 
 pub fn score(tab: BrowserTab) -> Text { tab.texts(css(".score b")).join("") }
 
+pub fn turns(tab: BrowserTab) -> Text { tab.texts(css(".turns")).join("") }
+
 // Plays moves such as "582", which takes two cards from track 5 to track 8.
 pub fn play(tab: BrowserTab, moves: Str) {
   for move in moves.words() {
@@ -79,6 +81,42 @@ pub fn open_played(shift: Shift, number: DealNumber, steps: Str) -> BrowserTab {
   tab.store(:local, "turntable.game", json.encode(story_of(shift, number, steps)))
   tab.reload()
   tab
+}
+
+// The same on a touch screen of 360 by 640, with animations on.
+pub fn open_on_phone(shift: Shift, number: DealNumber, steps: Str) -> BrowserTab {
+  tab = open_blank_tab()
+  tab.add_touch_screen()
+  tab.resize(360, 640)
+  tab.store(:local, "turntable.game", json.encode(story_of(shift, number, steps)))
+  tab.visit("/")
+  tab
+}
+
+// A place in the window, in pixels.
+pub data Pixel { x: F64, y: F64 }
+
+pub fn middle(tab: BrowserTab, target: Str) -> Pixel {
+  box = tab.bounding_box(target)
+  Pixel { x: box.x + box.width / 2.0, y: box.y + box.height / 2.0 }
+}
+
+// These act on whatever is at a place, as a person who isn't looking would.
+pub type Pointer = finger | mouse
+
+pub fn Pointer.press(self, tab: BrowserTab, at: Pixel) {
+  if self == :finger { return tab.finger_down(css("html"), at.x, at.y) }
+  tab.point_at(css("html"), at.x, at.y)
+  tab.pointer_down()
+}
+
+pub fn Pointer.lift(self, tab: BrowserTab) {
+  if self == :finger { tab.finger_up() } else { tab.pointer_up() }
+}
+
+pub fn Pointer.tap(self, tab: BrowserTab, at: Pixel) {
+  @press(tab, at)
+  @lift(tab)
 }
 
 // Asks "Can I win?", and returns the answer.

@@ -1,7 +1,7 @@
 import json
 import test_tabs { BrowserTab, becomes_true, css, wait }
 import ./driver {
-  advice, ask, best_scores, lines, notice, open_game, open_played, play, score, title,
+  advice, ask, best_scores, lines, notice, open_game, open_played, play, score, title, turns,
 }
 import ./stories { story_of, to_a_dead_end, to_the_last_turn }
 
@@ -12,8 +12,6 @@ fn look_back(tab: BrowserTab) {
   expect tab.is_visible("Looking back through the game…")
   expect becomes_true(30s, () => tab.is_visible("Go back"))
 }
-
-fn turns(tab: BrowserTab) -> Text { tab.texts(css(".turns")).join("") }
 
 test "a lost game goes back to a yes, and can then set a best score" {
   tab = open_played(:branch, 29, to_the_last_turn)
