@@ -1,7 +1,10 @@
 // Taps that land on the ending notice's buttons before the player can have seen them.
-import test_tabs { BrowserTab, becomes_true, wait }
-import ./driver { Pixel, Pointer, card, notice, open_on_phone, score, title, turns }
-import ./stories { to_a_dead_end, to_the_last_turn }
+import json
+import test_tabs { BrowserTab, becomes_true, css, wait }
+import ./driver {
+  Pixel, Pointer, card, middle, notice, open_on_phone, open_played, play, score, title, turns,
+}
+import ./stories { story_of, to_a_dead_end, to_the_last_turn }
 
 with test_tabs
 
@@ -66,4 +69,98 @@ test "tapping “Stay here” twice stays" {
 
   expect title(tab) == "Rush hour, deal 462" and score(tab) == "125"
   expect notice(tab)[0] == "The yard is jammed" and tab.is_visible("Another deal")
+}
+
+// Every way in which the notice gets its buttons.
+type Occasion =
+  | lost
+  | won
+  | reloaded
+  | replaced_by_another_tab
+  | way_offered
+  | offer_declined
+  | lesson_lost
+  | lesson_won
+
+// Returns at the moment when the buttons come up.
+fn Occasion.bring_about(self, tab: BrowserTab) {
+  if self is :lesson_lost | :lesson_won {
+    for control in ["Rules", "Take the lessons"] { tab.click(control) }
+    return play(tab, if self == :lesson_won { "353" } else { "351 531 ".repeat(4) })
+  }
+
+  play(tab, if self == :won { "711" } else { "721" })
+  if self is :lost | :won { return }
+  wait(2s)
+  if self == :reloaded { return tab.reload() }
+  if self == :replaced_by_another_tab {
+    other = story_of(:rush, 462, "{to_a_dead_end} 581")
+    return tab.store(:local, "turntable.game", json.encode(other))
+  }
+
+  tab.click("Look back")
+  expect becomes_true(30s, () => tab.is_visible("Go back"))
+  if self == :way_offered { return }
+  wait(2s)
+  tab.click("Stay here")
+}
+
+fn outcome(tab: BrowserTab) -> List<Text> { standing(tab) + notice(tab) }
+
+fn buttons(tab: BrowserTab) -> List<Text> { tab.texts(css(".ending button")) }
+
+fn unavailable(tab: BrowserTab) -> List<Text> {
+  tab.texts(css(".ending button[aria-disabled='true']"))
+}
+
+test "for their first second, and no longer, any notice's buttons take no tap or click" {
+  set_time_limit(240s)
+  tab = open_played(:branch, 29, to_the_last_turn)
+  (pointer, width, height) = each((Pointer.finger, 360, 640), (Pointer.mouse, 1280, 800))
+  tab.resize(width, height)
+  each(Occasion.all).bring_about(tab)
+  (offered, before) = (buttons(tab), outcome(tab))
+  for pause in [0ms, 900ms] {
+    wait(pause)
+    for label in offered {
+      pointer.tap(tab, middle(tab, label))
+      expect outcome(tab) == before
+    }
+
+    expect unavailable(tab) == offered
+  }
+
+  // It's the beginning of a press that counts.
+  last = middle(tab, offered[offered.size - 1])
+  pointer.press(tab, last)
+  wait(100ms)
+  expect unavailable(tab) == []
+  wait(200ms)
+  pointer.lift(tab)
+  expect outcome(tab) == before
+  pointer.tap(tab, last)
+  expect outcome(tab) != before
+}
+
+test "a press that was begun on something else doesn't count for a button that comes up under it" {
+  set_time_limit(120s)
+  tab = open_on_phone(:branch, 29, to_the_last_turn)
+  pointer = each(Pointer.all)
+  for key in ["7", "2"] { tab.press(key) }
+  if each(false, true) {
+    wait(4s)
+    tab.press_in("Look back", "enter")
+  }
+
+  pointer.press(tab, Pixel { x: 228.0, y: 410.0 })
+  wait(4s)
+  before = outcome(tab)
+  pointer.lift(tab)
+  expect outcome(tab) == before and score(tab) == "660"
+}
+
+test "a key presses a notice's button at once" {
+  tab = play_on()
+  tab.press_in("Take that back", each("enter", "space"))
+  expect standing(tab) == ["Branch line, deal 29", "660", "1 turn"]
 }
