@@ -16,6 +16,7 @@ Send out every train before the shed closes. **Teach me** starts three short les
 - **Arrivals.** After every five or six turns, four cards come in, each where its dotted copy shows. If one finds its track full, or they leave every track full, the yard jams and you lose. A line under the board warns of both for as long as the game is on, along with anything that's said about a held card, a hint, a refusal or a lesson. There's always room for the two, so the board never moves. Calling them early earns 15 for each turn that you give up. That's refused, with the reason, just when they would jam the yard.
 - **Auto-call.** While this switch is on, a move of yours that sends out a train is followed by one early call, just as if you'd pressed Call early. The line under the board says so, with the points. Nothing is called if the move brought in the arrivals by itself, if no cards are left to come, if the call would be refused, or if it would take the game off a way that's shown in that tab. A call that's missed isn't made up later, and a train that leaves as cards come in calls nothing. The call is a step of its own, so one Undo takes back just the call. Turning the switch on, reloading and Undo never call anything. It's off at first, the browser remembers it, and all its tabs share it.
 - **Closing.** After the last arrivals, the clock counts down to closing. If you clear the shed, each turn to spare earns 5.
+- **The ending notice.** For one second after it comes up, or its buttons change, they look unavailable, and a tap or click that begins on one does nothing. Nor does a press that began before that second. New words on the notice can move its buttons, so they count as a change. One second is the limit: a tap that begins any later presses the button. Keys and the Undo button work at once.
 - **Hints.** The button lights when four moves or fewer can send out a train before the next arrivals, or before closing, and leave a way through those arrivals. Either they come in straight after the last move without a jam, or some play in the turns that are left gets them in. That play isn't part of the hint, so a hint may leave a booked track full for you to clear. It's always one of the shortest such hints, and promises nothing about later batches or about winning. Hints and Undo are free.
 - **Can I win?** In a shift, this looks for a way from here to a cleared shed, knowing all the cards to come. Each step is a move or an early call. Within five seconds it gives the way's steps and final score, or says that it found none, which doesn't mean that there is none. You can play on while it looks. A search or an answer lapses when the game changes, in any tab.
 - **Show me** comes with a yes. It points out the way's next step, which you can make yourself or by **Next step**. The way stays up while you follow it, and Undo steps back along it as far as where it began. Any other change to the game drops it, a restart included. You can hide it, and showing a hint hides it. While you're still on it, asking again gives the rest of it, even after a reload.
@@ -93,6 +94,7 @@ The searches aren't proved. What one finds is checked on every call, by playing 
 - That the search is quick, since the page waits for it. It usually looks at fewer than ten positions. The worst of 1.3 million searches in real deals, played into crowded yards, looked at about 7,000, which took a sixth of a second as JavaScript. Tests hold it to a budget.
 - That a way is found from the start of at least 95 of each shift's first 100 deals, and that looking back needs at most eight searches. The times above, the time limit, and what the page says if the search can't be loaded or finds nothing even from the start, were tried by hand.
 - That an answer lapses when the game changes, so that the way on offer is always for the position on the board, and when a way is shown, hidden and dropped.
+- That the ending notice's buttons take no tap or click in their first second, by finger and by mouse, in won and lost shifts and lessons.
 - That tabs share the Auto-call switch, and that turning it on, reloading and Undo call nothing.
 - The deck and the shuffle, and that each particular card is kept through a whole game. A checksum pins all 99,999 deals of each shift, with its pace, and an old saved game of each is loaded in the page.
 - That the page hands the rules the action that the player chose, and shows what they answer. That includes the wording of a hint, and where the cards are drawn during a scene.

@@ -1,6 +1,6 @@
 // Helpers with which the page tests play, and read the board back.
 import json
-import test_tabs { BrowserTab, becomes_true, css, open_blank_tab }
+import test_tabs { BrowserTab, becomes_true, css, open_blank_tab, wait }
 import ./deal { DealNumber, Shift }
 import ./stories { steps_of, story_of }
 import ./trail { Trail }
@@ -140,6 +140,12 @@ pub fn open_with_way(
 }
 
 pub fn notice(tab: BrowserTab) -> List<Text> { tab.texts(css(".ending :is(h2, p)")) }
+
+// Presses one of the ending notice's buttons, once it takes clicks.
+pub fn choose(tab: BrowserTab, label: Str) {
+  wait(1s)
+  tab.click(label)
+}
 
 pub const uncounted =
   "This doesn't count as a best score, since you were shown a way for this deal."

@@ -6,15 +6,44 @@ import ./saves
 import ./session
 import ./words
 
+// A tap that begins sooner than this after the buttons came up was meant for something else.
+const settling_time = 1s
+
+helper settling() {
+  pub var is_over = false
+
+  // A browser gives a tap to whatever is under the finger when it lifts, however early it went
+  // down.
+  var was_over_at_press = false
+
+  // The game and the answer decide which buttons there are, and their words decide where.
+  task count_down {
+    restart on session.story, inquiry.answer
+
+    @is_over = false
+    @was_over_at_press = false
+    await sleep(settling_time)
+    @is_over = true
+  }
+
+  pub fn note_press() { @was_over_at_press = @is_over }
+
+  // A key's click has no count, and needn't wait.
+  pub fn allows(click: PointerEvent) -> Bool { click.click_count == 0 or @was_over_at_press }
+}
+
 // The notice takes the focus, and not one of its buttons, so that a stray Enter can't end a game
 // that might be taken back.
 pub view EndingNotice(ended: Game, ending: Ending) {
+  live pause = settling()
+
   <section
     class="ending"
     class.cleared={ending == :cleared}
     aria-label="Result"
     tabindex="-1"
     autofocus
+    on.pointerdown={@pause.note_press()}
   >
     <h2>{words.ending_title(ending)}</h2>
     if ending == :cleared and session.story.setup is :lesson(taught) {
@@ -26,45 +55,52 @@ pub view EndingNotice(ended: Game, ending: Ending) {
       <Takings ended={ended}/>
       if ending == :cleared { <Record score={ended.score()}/> }
     }
-    <div class="choices"><Choices is_lost={ending != :cleared}/></div>
+    <div class="choices"><Choices pause={@pause} is_lost={ending != :cleared}/></div>
   </section>
 }
 
-view Choices(is_lost: Bool) {
+view Choices(pause: settling, is_lost: Bool) {
   if inquiry.answer is some(:earlier(..)) {
-    // These can come up in the middle of a double click on "Look back".
-    <button class="primary" on.click={if event.click_count < 2 { inquiry.accept() }}>
-      "Go back"
-    </button>
-    <button on.click={if event.click_count < 2 { inquiry.decline() }}>
-      "Stay here"
-    </button>
+    <Choice pause={pause} class="primary" on.choose={inquiry.accept()}>"Go back"</Choice>
+    <Choice pause={pause} on.choose={inquiry.decline()}>"Stay here"</Choice>
   } else {
     if is_lost {
-      <button on.click={session.undo()}>"Take that back"</button>
+      <Choice pause={pause} on.choose={session.undo()}>"Take that back"</Choice>
     }
     if is_lost and session.story.setup is :shift(..) {
-      <button on.click={inquiry.look_back()}>"Look back"</button>
+      <Choice pause={pause} on.choose={inquiry.look_back()}>"Look back"</Choice>
     }
-    <button on.click={session.start_again()}>"Play it again"</button>
-    <Onward/>
+    <Choice pause={pause} on.choose={session.start_again()}>"Play it again"</Choice>
+    <Onward pause={pause}/>
   }
 }
 
-view Onward() {
+view Onward(pause: settling) {
   match session.story.setup {
-    :shift(shift, _) => <button
+    :shift(shift, _) => <Choice
+      pause={pause}
       class="primary"
-      on.click={session.start(:shift(shift, any_number()))}
+      on.choose={session.start(:shift(shift, any_number()))}
     >
       "Another deal"
-    </button>
+    </Choice>
     :lesson(taught) => if taught.next() is some(next) {
-      <button class="primary" on.click={session.start(:lesson(next))}>"Next lesson"</button>
+      <Choice pause={pause} class="primary" on.choose={session.start(:lesson(next))}>
+        "Next lesson"
+      </Choice>
     } else {
-      <button class="primary" on.click={session.leave_lesson()}>"Play a real game"</button>
+      <Choice pause={pause} class="primary" on.choose={session.leave_lesson()}>
+        "Play a real game"
+      </Choice>
     }
   }
+}
+
+// It's never `disabled`, which would shut out the keys too.
+view Choice(pause: settling, children: view(), on.choose, ...button) {
+  <button aria-disabled={not pause.is_over} on.click={if pause.allows(event) { on.choose() }} ...>
+    children()
+  </button>
 }
 
 view Record(score: Int) {

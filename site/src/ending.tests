@@ -1,6 +1,6 @@
 import test_tabs { BrowserTab, css }
 import ./driver {
-  best_scores, notice, on_track, open_game, open_played, play, score, title, uncounted,
+  best_scores, choose, notice, on_track, open_game, open_played, play, score, title, uncounted,
 }
 import ./stories { opening }
 
@@ -25,7 +25,7 @@ test "clearing the shed adds up the score, and keeps the best" {
   play(tab, "281 871 711")
   expect score(tab) == "505" and notice(tab)[2] == "Your best on this shift is 515."
 
-  tab.click("Another deal")
+  choose(tab, "Another deal")
   expect score(tab) == "0" and title(tab) != "Branch line, deal 1" and notice(tab) == []
   tab.click("New game")
   expect tab.texts(css(".best")) == ["Best 515"]
@@ -39,7 +39,7 @@ test "a jam ends the game, and can be taken back" {
   tab.press("enter")
   tab.press_in(css("#track-1"), "enter")
   expect tab.count(css(".held")) == 0
-  tab.click("Take that back")
+  choose(tab, "Take that back")
   expect notice(tab) == [] and on_track(tab, 7) == "rL3> <r3"
 }
 
@@ -50,7 +50,7 @@ test "the shed closes when the turns run out" {
   play(tab, "571 751 ".repeat(12))
   expect notice(tab) == ["The shed has closed", "The turns ran out with 24 cards still inside."]
   expect takings(tab) == ["0 trains", "0", "18 turns called early", "270", "Total", "270"]
-  tab.click("Play it again")
+  choose(tab, "Play it again")
   expect title(tab) == "Branch line, deal 1" and on_track(tab, 1) == "<r1 b2>"
   tab.click("New game")
   expect tab.count(css(".best")) == 0

@@ -1,5 +1,5 @@
 import test_tabs { css }
-import ./driver { advice, on_track, open_game, play, score, title }
+import ./driver { advice, choose, on_track, open_game, play, score, title }
 
 with test_tabs
 
@@ -8,15 +8,15 @@ test "doing what each lesson says finishes it" {
   tab.click("Teach me")
   expect title(tab) == "Lesson 1 of 3: End for end" and advice(tab) == brief(:turning)
   play(tab, "353")
-  tab.click("Next lesson")
+  choose(tab, "Next lesson")
   play(tab, "653 533")
-  tab.click("Next lesson")
+  choose(tab, "Next lesson")
   play(tab, "361")
   tab.click("Call early")
 
   // That's two trains of 60, three turns called early, and eight to spare.
   expect score(tab) == "205"
-  tab.click("Play a real game")
+  choose(tab, "Play a real game")
   expect title(tab) == "Branch line, deal 1" and on_track(tab, 1) == "<r1 b2>"
   tab.click("New game")
   expect tab.count(css(".best")) == 0
@@ -27,7 +27,7 @@ test "a lesson that goes wrong can be tried again, or left" {
   tab.click("Teach me")
   play(tab, "351 531 ".repeat(4))
   expect tab.texts(css(".ending h2")) == ["The shed has closed"]
-  tab.click("Play it again")
+  choose(tab, "Play it again")
   expect on_track(tab, 3) == "r2> r1> rL2>"
   tab.click("Leave the lesson")
   expect title(tab) == "Branch line, deal 1"

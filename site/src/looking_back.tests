@@ -1,14 +1,15 @@
 import json
 import test_tabs { BrowserTab, becomes_true, css, wait }
 import ./driver {
-  advice, ask, best_scores, lines, notice, open_game, open_played, play, score, title, turns,
+  advice, ask, best_scores, choose, lines, notice, open_game, open_played, play, score, title,
+  turns,
 }
 import ./stories { story_of, to_a_dead_end, to_the_last_turn }
 
 with test_tabs
 
 fn look_back(tab: BrowserTab) {
-  tab.click("Look back")
+  choose(tab, "Look back")
   expect tab.is_visible("Looking back through the game…")
   expect becomes_true(30s, () => tab.is_visible("Go back"))
 }
@@ -18,7 +19,7 @@ test "a lost game goes back to a yes, and can then set a best score" {
   play(tab, "721")
   look_back(tab)
   expect notice(tab) == ["The shed has closed", "There's a way to win from 1 step back."]
-  tab.click("Go back")
+  choose(tab, "Go back")
   expect turns(tab) == "1 turn" and advice(tab).starts_with("Yes, in 1 step, with 740 points.")
   play(tab, "711")
   expect best_scores(tab) == ["Best 740"] and not tab.is_visible("Look back")
@@ -48,7 +49,7 @@ test "a game that was lost long ago goes back to the step before no way is found
   (tab, story) = (open_played(:branch, 1, dawdling), story_of(:branch, 1, dawdling))
   look_back(tab)
   kept = 27 - notice(tab)[1].words().list().filter_map(it => it.to_int())[0]
-  tab.click("Go back")
+  choose(tab, "Go back")
   expect kept < 20 and tab.stored(:local, "turntable.game") == json.encode(story.up_to(kept))
   expect advice(tab).starts_with("Yes")
   tab.store(:local, "turntable.game", json.encode(story.up_to(kept + 1)))
@@ -69,7 +70,7 @@ test "going back doesn't replace a saved game that its tab hasn't shown" {
   look_back(tab)
   newer = json.encode(story_of(:rush, 7, "C"))
   tab.store(:local, "turntable.game", newer, is_heard: false)
-  tab.click("Go back")
+  choose(tab, "Go back")
   expect tab.stored(:local, "turntable.game") == newer and title(tab) == "Rush hour, deal 7"
   tab.press("escape")
   expect not advice(tab).contains("Yes")

@@ -1,4 +1,4 @@
-import test_tabs { BrowserTab, css }
+import test_tabs { BrowserTab, css, wait }
 import ./driver { advice, card, on_track, open_game, play, score, title }
 
 with test_tabs
@@ -137,6 +137,7 @@ test "no control replaces a saved game that its tab hasn't shown" {
     (to_a_jam, "Another deal"),
   )
   play(tab, moves)
+  wait(1s)
   newer = miss_a_save(tab)
   for control in controls.split(',') { tab.click(control.trim()) }
   expect tab.stored(:local, "turntable.game") == newer and title(tab) == "Rush hour, deal 7"
