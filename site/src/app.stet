@@ -7,10 +7,13 @@ import ./help { Help }
 import ./keys
 import ./new_game { NewGame }
 import ./panel { AskButton, CallButton, Departures, HintButton, Score, Timetable }
+import ./searcher { InWorker, Searcher }
 import ./session
 import ./sound
 
 const config = site.Config { wasm: ["site/src/planner"] }
+
+with Searcher = InWorker {}
 
 type Sheet = new_game | help
 

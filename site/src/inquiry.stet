@@ -1,18 +1,14 @@
 // The question "Can I win?", and what has come of it.
 import storage
-import worker
 import ./game { Game }
 import ./hindsight { Hindsight }
 import ./planner
 import ./playback
 import ./saves
+import ./searcher { Searcher }
 import ./session
 import ./trail { Trail }
 import ./way { Answer, Way }
-
-// A search normally ends by itself well before this, which is for a slow device. Looking back
-// takes up to eight searches, and has thirty seconds.
-const time_limit = 3500ms
 
 // This is always about the game as it stands.
 pub var answer: Answer? = none
@@ -80,18 +76,11 @@ pub fn decline() { @answer = none }
 data CannotLook {}
 
 fn find_way(take start: Game) -> Way? {
-  await race(
-    () => await search(start),
-    () => {
-      await sleep(time_limit)
-      none
-    },
-  )
-}
-
-fn search(take start: Game) -> Way? {
-  steps = await worker.run(() => planner.find_steps(start)) else fail CannotLook {}
-  way.check(start, try steps)
+  match await Searcher.find_steps(planner.puzzle_of(start)) {
+    :finished(steps) => way.check(start, try steps)
+    :timed_out => none
+    else => fail CannotLook {}
+  }
 }
 
 fn give(latest: Answer) {

@@ -26,20 +26,20 @@ data Candidate { node: Node, link: Link, cost: Int }
 // What stays the same all through a search.
 data Schedule { arrivals: List<(Track, Sketch)>, pace: Pace }
 
-// The same position always gives the same answer.
-pub fn find_steps(start: Game) -> List<Action>? {
-  solve(Puzzle {
+// A game in plain data, which can be copied into Wasm.
+pub data Puzzle { tracks: List<List<Card>>, expected: List<Booking>, pace: Pace, turns_left: Int }
+
+pub fn puzzle_of(start: Game) -> Puzzle {
+  Puzzle {
     tracks: start.yard.tracks,
     expected: start.expected,
     pace: start.pace,
     turns_left: start.turns_left,
-  })
+  }
 }
 
-// A game in plain data, which can be copied into Wasm.
-pub data Puzzle { tracks: List<List<Card>>, expected: List<Booking>, pace: Pace, turns_left: Int }
-
-export fn solve(start: Puzzle) -> List<Action>? {
+// The same position always gives the same answer.
+export fn find_steps(start: Puzzle) -> List<Action>? {
   for width in widths {
     if search(start, width) is some(steps) { return steps }
   }

@@ -5,9 +5,11 @@ import ./notation { bookings_of, yard_of }
 import ./stories { game_of, steps_of, to_a_dead_end, to_the_last_turn }
 import ./way
 
+fn steps_from(start: Game) -> List<Action>? { find_steps(puzzle_of(start)) }
+
 // Whatever the search finds has to win by the real rules.
 fn has_way(start: Game) -> Bool {
-  steps = find_steps(start) else return false
+  steps = steps_from(start) else return false
   expect way.check(start, steps) is not none
   true
 }
@@ -20,14 +22,14 @@ test "a way is found from the start of at least 95 of each shift's first 100 dea
 }
 
 test "a win on the last turn is found, and none in a game that's lost or is about to be" {
-  expect find_steps(game_of(:branch, 29, to_the_last_turn)) == steps_of("711")
-  expect find_steps(game_of(:branch, 29, "{to_the_last_turn} 721")) is none
-  expect find_steps(game_of(:rush, 462, to_a_dead_end)) is none
+  expect steps_from(game_of(:branch, 29, to_the_last_turn)) == steps_of("711")
+  expect steps_from(game_of(:branch, 29, "{to_the_last_turn} 721")) is none
+  expect steps_from(game_of(:rush, 462, to_a_dead_end)) is none
 }
 
 test "the search calls early when there's nothing to move" {
   empty = Game(yard_of([]), bookings_of("1:<rL2 2:<r1 3:<r2"), Pace { interval: 5, closing: 2 })
-  expect find_steps(empty) == steps_of("C 211 311")
+  expect steps_from(empty) == steps_of("C 211 311")
 }
 
 test "what's found after careless play wins by the real rules" {
@@ -61,7 +63,7 @@ test "with two turns left, a way is found just when trying every move finds one"
   var outcomes = Set<Bool>()
   for number in 1..=10 {
     var played = deal.deal(:branch, number)
-    steps = find_steps(played) else panic("deal {number} has a way")
+    steps = steps_from(played) else panic("deal {number} has a way")
     for done, step in steps {
       if steps.size - done <= 3 {
         hurried = Game(played.yard, [], Pace { interval: 2, closing: 2 })
