@@ -4,6 +4,7 @@ import ./game { Game }
 import ./hindsight { Hindsight }
 import ./planner
 import ./playback
+import ./playthrough { Playthrough }
 import ./saves
 import ./searcher { Searcher }
 import ./session
@@ -50,11 +51,14 @@ pub action look_back() {
 
   session.hush()
   @answer = :looking_back
-  give(await find_earlier_way() catch CannotLook(_) { return give(:cannot_look) })
+  give(await find_earlier_way(session.story) catch CannotLook(_) { return give(:cannot_look) })
 }
 
-fn find_earlier_way() -> Answer {
-  story = copy session.story
+fn find_earlier_way(take story: Playthrough) -> Answer {
+  claim if succeeds and result is :none_earlier {
+    every Searcher.find_steps(_) returned reply { reply is :finished(_) }
+  }
+
   var narrowed = Hindsight(story.actions.size), latest = Answer.none_earlier
   while narrowed.next() is some(position) {
     found = await find_way(story.up_to(position).replay() else panic("it was played before"))
@@ -76,6 +80,8 @@ pub fn decline() { @answer = none }
 data CannotLook {}
 
 fn find_way(take start: Game) -> Way? {
+  claim if succeeds { Searcher.find_steps returned :finished(_) }
+
   match await Searcher.find_steps(planner.puzzle_of(start)) {
     :finished(steps) => way.check(start, try steps)
     :timed_out => none

@@ -1,17 +1,25 @@
 // What the page says when a search runs out of time.
-import test_tabs { BrowserTab, becomes_true, css }
-import ./driver { ask, choose, notice, open_game, open_played }
+import json
+import test_tabs { BrowserTab, becomes_true, css, open_blank_tab }
+import ./deal { Shift }
+import ./driver { ask, choose, open_game, open_played }
 import ./planner { Puzzle }
 import ./searcher { Searcher }
-import ./stories { to_the_last_turn }
+import ./stories { game_of, story_of, to_a_dead_end, to_the_last_turn }
 
 // `is_slow` says of each search in turn whether it runs out of time. Any after those finish.
-type SlowSearcher { is_slow: List<Bool> = [] }
+type SlowSearcher { is_slow: List<Bool> = [], timeouts: Int = 0, dead_ends: List<Puzzle> = [] }
 
 SlowSearcher is Searcher {
   fn find_steps(edit self, start: Puzzle) -> Searcher.find_steps {
-    if not @is_slow.is_empty() and @is_slow.remove(0) { return :timed_out }
-    :finished(planner.find_steps(start))
+    if not @is_slow.is_empty() and @is_slow.remove(0) {
+      @timeouts += 1
+      return :timed_out
+    }
+
+    steps = planner.find_steps(start)
+    if steps is none { @dead_ends.push(start) }
+    :finished(steps)
   }
 }
 
@@ -50,4 +58,41 @@ test "“Look back” says that it ran out of time, and looking again gives the 
   expect look_back(tab) == "There's a way to win from 1 step back."
   choose(tab, "Go back")
   expect tab.has_text(css(".guidance"), "Yes, in 1 step, with 740 points.")
+}
+
+test "whichever searches run out of time, the answer says so, and never that no way was found" {
+  set_time_limit(240s)
+  (shift, number, steps) = each(
+    (Shift.branch, 1, ""),
+    (Shift.branch, 1, "C C"),
+    (Shift.branch, 29, "{to_the_last_turn} 721"),
+    (Shift.rush, 462, to_a_dead_end),
+  )
+  tab = open_blank_tab()
+  tab.store(:local, "turntable.game", json.encode(story_of(shift, number, steps)))
+  tab.visit("/")
+  Searcher.is_slow = [each(false, true), each(false, true), each(false, true), each(false, true)]
+  if tab.is_enabled("Can I win?") {
+    said = ask(tab)
+    expect said.contains("ran out of time") == (Searcher.timeouts > 0)
+    expect said.contains("no way")
+      == Searcher.dead_ends.has(planner.puzzle_of(game_of(shift, number, steps)))
+    if said.starts_with("Yes") { return }
+  }
+
+  Searcher.timeouts = 0
+  said = look_back(tab)
+  was_slow = Searcher.timeouts > 0
+  expect said.contains("ran out of time") == was_slow and tab.is_visible("Look back") == was_slow
+  expect said.contains("a later position may do") == (was_slow and tab.is_visible("Go back"))
+
+  // Each of these deals can be won from its start.
+  expect not said.contains("no way")
+}
+
+test "when every search finishes and finds nothing, the page says that it found no way" {
+  tab = open_played(:branch, 1, each("", "C C"))
+  for _ in 0..8 { Searcher.find_steps.answer_next(:finished(none)) }
+  expect ask(tab) == "I found no way to win from here, though there may be one."
+  expect look_back(tab) == "I found no way to win, even from the start of this deal."
 }
