@@ -18,9 +18,9 @@ Send out every train before the shed closes. **Teach me** starts three short les
 - **Closing.** After the last arrivals, the clock counts down to closing. If you clear the shed, each turn to spare earns 5.
 - **The ending notice.** For one second after it comes up, or its buttons change, they look unavailable, and a tap or click that begins on one does nothing. Nor does a press that began before that second. New words on the notice can move its buttons, so they count as a change. One second is the limit: a tap that begins any later presses the button. Keys and the Undo button work at once.
 - **Hints.** The button lights when four moves or fewer can send out a train before the next arrivals, or before closing, and leave a way through those arrivals. Either they come in straight after the last move without a jam, or some play in the turns that are left gets them in. That play isn't part of the hint, so a hint may leave a booked track full for you to clear. It's always one of the shortest such hints, and promises nothing about later batches or about winning. Hints and Undo are free.
-- **Can I win?** In a shift, this looks for a way from here to a cleared shed, knowing all the cards to come. Each step is a move or an early call. Within five seconds it gives the way's steps and final score, or says that it found none, which doesn't mean that there is none. You can play on while it looks. A search or an answer lapses when the game changes, in any tab.
+- **Can I win?** In a shift, this looks for a way from here to a cleared shed, knowing all the cards to come. Each step is a move or an early call. Within five seconds it gives the way's steps and final score, or says that it found none, which doesn't mean that there is none. If the search ran out of time, while loading or looking, it says that instead, and suggests trying again. You can play on while it looks. A search or an answer lapses when the game changes, in any tab.
 - **Show me** comes with a yes. It points out the way's next step, which you can make yourself or by **Next step**. The way stays up while you follow it, and Undo steps back along it as far as where it began. Any other change to the game drops it, a restart included. You can hide it, and showing a hint hides it. While you're still on it, asking again gives the rest of it, even after a reload.
-- **Look back** is offered when no way is found, and on a lost game's notice. Within thirty seconds it finds an earlier position that has a way, where it found none one step later, or says that it found none even from the start. Nothing changes until you accept, which is like so many Undos and leaves the yes on show.
+- **Look back** is offered when no way is found, when a search has run out of time, and on a lost game's notice. Within thirty seconds it finds an earlier position that has a way, where it found none one step later, or says that it found none even from the start. If any of its searches ran out of time, it says so, and never that it found none. It still offers any way that it did find, and adds that a later position may do. After running out of time in a game that's still on, it begins with the position that you're in, and gives a yes if that has a way. Nothing changes until you accept, which is like so many Undos and leaves the yes on show.
 - **Best scores.** Asking and looking back are free. But once you've pressed Show me, that deal of that shift never sets a best score in this browser. Best scores that are already kept stay. If the browser can't save that you've been shown the deal, Show me is refused, with the reason.
 - **Keys.** Press a track's number once for each card, and then the number of the track to take them to. Escape puts them down, C calls early, A turns Auto-call on or off, H shows the hint, W asks whether you can win, N takes the next step of a way that's shown, and U undoes.
 
@@ -44,7 +44,7 @@ These were measured on the built site in Chromium, on a machine with four cores,
 
 In twenty lost games of Rush hour, each of the full 75 steps, looking back took from 0.9 to 2.1 s. Finding no way, one step after the position that it offered, took up to 0.5 s.
 
-After each step the search keeps the 100 most promising positions, and if that fails it tries again with 2,500. So it can miss a way, most of all in a crowded yard, and it doesn't try for a high score. It runs as Wasm in a worker, which is downloaded at the first question. On a slow device or connection, a search is stopped after 3.5 s and counts as finding none. Looking back takes eight searches at most.
+After each step the search keeps the 100 most promising positions, and if that fails it tries again with 2,500. So it can miss a way, most of all in a crowded yard, and it doesn't try for a high score. It runs as Wasm in a worker, which is downloaded at the first question. On a slow device or connection, a search runs out of time after 3.5 s. The download goes on, so that the next try can have it from the browser's cache. Looking back takes eight searches at most.
 
 ## What's proved
 
@@ -80,7 +80,8 @@ The searches aren't proved. What one finds is checked on every call, by playing 
 - **A way really wins from the position that it was checked against.** Every step is accepted, and the shed is cleared at the last step and not before, with just the score that's given. That it lapses when the game changes is only tested.
 - **A saved way is offered again only if you've followed it** from where it began. You get the rest of its steps, and they win from where you stand.
 - **The checks turn down nothing that's right:** no hint of up to four moves that keeps both promises, and no steps that win.
-- **Look back has only its narrowing down proved.** Each position that it picks lies between one where a way was found, if there's been one, and one where none was. It has no more to pick just when no position is left between them. That it searches those positions, and takes you back to the right one, is only tested. A later position may still be winnable, since a search can miss a way or run out of time.
+- **A search that ran out of time never counts as one that found no way.** Look back's answer tells of the time just when one of its searches ran out, and is that there's no way only if they all finished. That "Can I win?" passes on what its search said, the wording, and that Look back searches the position that you're in when it has to, are only tested.
+- **Of where Look back goes, only its narrowing down is proved.** Each position that it picks lies between one where a way was found, if there's been one, and one that was ruled out or ran out of time. It has no more to pick just when no position is left between them. That it searches those positions, and takes you back to the right one, is only tested. A later position may still be winnable, since a search can miss a way or run out of time.
 
 **Saved games and best scores**
 
@@ -92,7 +93,7 @@ The searches aren't proved. What one finds is checked on every call, by playing 
 
 - That the search finds a hint whenever there is one, and one of the shortest. It has no limit at which it gives up. In small yards and in crowded ones, it's compared with trying every move, up to three moves deep. In real deals and crowded yards it's compared, four moves deep, with trying every first move, and it has to put back together trains that four random moves broke up.
 - That the search is quick, since the page waits for it. It usually looks at fewer than ten positions. The worst of 1.3 million searches in real deals, played into crowded yards, looked at about 7,000, which took a sixth of a second as JavaScript. Tests hold it to a budget.
-- That a way is found from the start of at least 95 of each shift's first 100 deals, and that looking back needs at most eight searches. The times above, the time limit, and what the page says if the search can't be loaded or finds nothing even from the start, were tried by hand.
+- That a way is found from the start of at least 95 of each shift's first 100 deals, and that looking back needs at most eight searches. What the page says when searches run out of time, or find nothing even from the start, is tested with a stand-in for the worker. The times above, the time limit itself with a download that's held up, and what the page says if the search can't be loaded, were tried by hand.
 - That an answer lapses when the game changes, so that the way on offer is always for the position on the board, and when a way is shown, hidden and dropped.
 - That the ending notice's buttons take no tap or click in their first second, by finger and by mouse, in won and lost shifts and lessons.
 - That tabs share the Auto-call switch, and that turning it on, reloading and Undo call nothing.
@@ -108,7 +109,7 @@ It's all in site/src, with each file's tests and styles beside it.
 |-|-|
 | The rules, which have no vars or views | card, yard, train, game, rulebook, first_release, auto_call, hint, outlook, search, prospect, way, trail, planner, sketch, hindsight, deal, lesson, notation, playthrough, roster |
 | Places, movement and wording, which have none either | plan, motion, words |
-| The page's state | session, inquiry, playback, hand, keys, saves, screen, sound |
+| The page's state | session, inquiry, searcher, playback, hand, keys, saves, screen, sound |
 | The board | board, scenery, stall, card_art, arrivals, route, traffic |
 | The rest of the page | app, panel, guidance, ending, new_game, help |
 

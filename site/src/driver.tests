@@ -156,3 +156,12 @@ pub fn best_scores(tab: BrowserTab) -> List<Text> {
   tab.click("Cancel")
   listed
 }
+
+// Everything under the board is on the screen, and nothing there covers anything else.
+pub fn expect_in_reach(tab: BrowserTab, width: Int, height: Int) {
+  boxes = tab.bounding_boxes(css("#board, .guidance :is(p, button)"))
+  for i, box in boxes {
+    expect box.x >= 0.0 and box.x + box.width <= F64(width) and box.y + box.height <= F64(height)
+    expect not boxes[..i].any(it => it.overlaps(box))
+  }
+}

@@ -51,6 +51,7 @@ pub view EndingNotice(ended: Game, ending: Ending) {
     } else {
       <p role="status" class.answer={inquiry.answer is not none}>
         {inquiry.answer.map(words.answer) else words.ending_reason(ended, ending)}
+        if inquiry.answer is some(given) and words.caveat(given) is some(caveat) { " {caveat}" }
       </p>
       <Takings ended={ended}/>
       if ending == :cleared { <Record score={ended.score()}/> }
@@ -60,9 +61,12 @@ pub view EndingNotice(ended: Game, ending: Ending) {
 }
 
 view Choices(pause: settling, is_lost: Bool) {
-  if inquiry.answer is some(:earlier(..)) {
+  if inquiry.answer is some(:earlier(_, _, ran_out_of_time)) {
     <Choice pause={pause} class="primary" on.choose={inquiry.accept()}>"Go back"</Choice>
     <Choice pause={pause} on.choose={inquiry.decline()}>"Stay here"</Choice>
+    if ran_out_of_time {
+      <Choice pause={pause} on.choose={inquiry.look_back()}>"Look back"</Choice>
+    }
   } else {
     if is_lost {
       <Choice pause={pause} on.choose={session.undo()}>"Take that back"</Choice>

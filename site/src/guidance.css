@@ -35,11 +35,18 @@ button { flex: none; min-height: 1.99rem; }
 .warning { color: var(--brass); }
 .complaint { color: var(--stop); }
 
+/* An offer with a caveat has three buttons. If it's a tight fit, it spills into the margins. */
+.contents:has(.caveat) { height: 0; min-height: 100%; align-content: center; }
+.contents:has(.caveat) button { padding-inline: 0.3rem; }
+.caveat, p:has(+ .caveat) { display: inline; }
+
 /* Where there's little width, the warning has all of it, and the buttons go beside the second text. */
 @container (max-width: 40rem) {
-  [role="status"] { display: grid; grid-area: 1 / 1 / 3 / 3; grid-template: subgrid / subgrid; align-items: center; }
+  [role="status"] { display: grid; grid-area: 1 / 1 / 4 / 3; grid-template: subgrid / subgrid; align-items: center; }
   p { grid-area: 2 / 1; }
   .warning { grid-area: 1 / 1 / 2 / 3; }
+  .contents:has(.caveat) { grid-template-columns: 1fr auto; line-height: 1.1; }
+  .caveat { grid-area: 3 / 1 / 4 / 3; }
   .choices { grid-area: 2 / 2; }
   .stepping, .stepping .choices { align-self: end; }
 }

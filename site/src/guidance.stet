@@ -14,6 +14,9 @@ pub view Guidance() {
         if next_step() is some(step) {
           <p class.complaint={session.complaint is not none}>{step}</p>
         }
+        if @said is some(given) and words.caveat(given) is some(caveat) {
+          <p class="caveat">" {caveat}"</p>
+        }
       </div>
       <div class="choices"><Choices/></div>
     </div>
@@ -21,7 +24,9 @@ pub view Guidance() {
 }
 
 // An answer's buttons are never offered without its words.
-live said = if session.complaint is none and session.shown_hint is none {
+live said = if session.complaint is none
+    and session.shown_hint is none
+    and session.shown.ending() is none {
   inquiry.answer
 } else {
   none
@@ -36,15 +41,18 @@ view Choices() {
     <button class="primary small" on.click={if event.click_count < 2 { inquiry.show() }}>
       "Show me"
     </button>
-  } else if @said == :no_way {
+  } else if @said is some(:no_way | :out_of_time) {
     <button class="primary small" on.click={inquiry.look_back()}>"Look back"</button>
-  } else if @said is some(:earlier(..)) and session.shown.ending() is none {
+  } else if @said is some(:earlier(_, _, ran_out_of_time)) {
     <button class="primary small" on.click={if event.click_count < 2 { inquiry.accept() }}>
       "Go back"
     </button>
     <button class="small" on.click={if event.click_count < 2 { inquiry.decline() }}>
       "Stay here"
     </button>
+    if ran_out_of_time {
+      <button class="small" on.click={inquiry.look_back()}>"Look back"</button>
+    }
   } else if session.is_newcomer and @said is none {
     <button class="primary small" on.click={session.start(:lesson(:turning))}>"Teach me"</button>
   }

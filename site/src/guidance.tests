@@ -1,7 +1,8 @@
 import random
 import test_tabs { BrowserTab, becomes_true, css }
 import ./driver {
-  advice, ask, card, drawn, lines, open_game, open_played, open_rush_hour, play, score, shunt,
+  advice, ask, card, drawn, expect_in_reach, lines, open_game, open_played, open_rush_hour, play,
+  score, shunt,
 }
 import ./saves
 import ./stories { to_a_dead_end }
@@ -164,15 +165,6 @@ test "the arrow passes under the dotted cards, and its head isn't under one" {
   expect tab.count(css(".route ~ .stall .due")) == 4
   head = tab.bounding_box(css(".route .head"))
   expect not tab.bounding_boxes(css(".due .van")).any(it => it.overlaps(head))
-}
-
-// Everything under the board is on the screen, and nothing there covers anything else.
-fn expect_in_reach(tab: BrowserTab, width: Int, height: Int) {
-  boxes = tab.bounding_boxes(css("#board, .guidance :is(p, button)"))
-  for i, box in boxes {
-    expect box.x >= 0.0 and box.x + box.width <= F64(width) and box.y + box.height <= F64(height)
-    expect not boxes[..i].any(it => it.overlaps(box))
-  }
 }
 
 test "the warning stays up and the board stays put, through asking, watching and looking back" {

@@ -49,7 +49,7 @@ pub view Help(on.close) {
 
     <h3>"Ask whether you can win"</h3>
     <p>
-      "In a shift, “Can I win?” looks for a way to clear the shed, knowing all the cards to come. It gives the way's steps and final score, or says that it found none, though there may still be one. Then, or when you've lost, “Look back” tries to find an earlier position that has a way, and offers to take you back there. Both are free."
+      "In a shift, “Can I win?” looks for a way to clear the shed, knowing all the cards to come. It gives the way's steps and final score, or says that it found none, though there may still be one. Then, or when you've lost, “Look back” tries to find an earlier position that has a way, and offers to take you back there. Both are free. If a search runs out of time, as it may on a slow connection, the answer says so, and you can try again."
     </p>
     <p>
       "“Show me” points out the way a step at a time. Make each step yourself, or press “Next step”. Undo goes back along it, and any other move drops it. Once you've pressed “Show me”, that deal never sets a best score in this browser."

@@ -4,7 +4,7 @@
 pub type Hindsight { pub readonly winnable: Int, pub readonly stuck: Int, latest: Int }
   claim -1 <= @winnable < @stuck <= @latest
 
-// Begins at a position from which no way was found.
+// Only the positions before `latest` are searched.
 pub fn Hindsight.new(latest: Size) -> Hindsight {
   claim result.winnable == -1 and result.stuck == latest
 

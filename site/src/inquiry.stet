@@ -42,35 +42,50 @@ action look_ahead() {
   restart if running
 
   @answer = :looking
-  found = await find_way(session.current) catch CannotLook(_) { return give(:cannot_look) }
+  found = await find_way(session.current) catch reason {
+    return give(if reason is OutOfTime(_) { :out_of_time } else { :cannot_look })
+  }
+
   give(if found is some(winning) { :yes(winning) } else { :no_way })
 }
 
 pub action look_back() {
   restart if running
 
+  is_stuck = @answer == :no_way or session.current.ending() is not none
   session.hush()
   @answer = :looking_back
-  give(await find_earlier_way(session.story) catch CannotLook(_) { return give(:cannot_look) })
+  give(await find_earlier_way(session.story, is_stuck) catch CannotLook(_) { return give(:cannot_look) })
 }
 
-fn find_earlier_way(take story: Playthrough) -> Answer {
+// Unless the game is known to be stuck where it stands, that position is searched too.
+fn find_earlier_way(take story: Playthrough, is_stuck: Bool) -> Answer {
+  claim if succeeds { result.tells_of_time() == (Searcher.find_steps returned :timed_out) }
   claim if succeeds and result is :none_earlier {
-    every Searcher.find_steps(_) returned reply { reply is :finished(_) }
+    (is_stuck or Searcher.find_steps called)
+      and every Searcher.find_steps(_) returned reply { reply is :finished(_) }
   }
 
-  var narrowed = Hindsight(story.actions.size), latest = Answer.none_earlier
+  var narrowed = Hindsight(story.actions.size + (if is_stuck { 0 } else { 1 }))
+  var latest: Way? = none, ran_out_of_time = false
   while narrowed.next() is some(position) {
-    found = await find_way(story.up_to(position).replay() else panic("it was played before"))
-    if found is some(winning) { latest = :earlier(story.actions.size - position, winning) }
+    start = story.up_to(position).replay() else panic("it was played before")
+    found = await find_way(start) catch OutOfTime(_) {
+      ran_out_of_time = true
+      none
+    }
+
     narrowed.note(found is not none)
+    if found is not none { latest = found }
   }
 
-  latest
+  winning = latest else return if ran_out_of_time { :out_of_time } else { :none_earlier }
+  steps_back = story.actions.size - narrowed.winnable
+  if steps_back == 0 { :yes(winning) } else { :earlier(steps_back, winning, ran_out_of_time) }
 }
 
 pub fn accept() {
-  some(:earlier(steps_back, found)) = copy @answer else return
+  some(:earlier(steps_back, found, _)) = copy @answer else return
   if session.go_back(steps_back) { give(:yes(found)) }
 }
 
@@ -79,12 +94,14 @@ pub fn decline() { @answer = none }
 // The browser couldn't load the search.
 data CannotLook {}
 
+data OutOfTime {}
+
 fn find_way(take start: Game) -> Way? {
   claim if succeeds { Searcher.find_steps returned :finished(_) }
 
   match await Searcher.find_steps(planner.puzzle_of(start)) {
     :finished(steps) => way.check(start, try steps)
-    :timed_out => none
+    :timed_out => fail OutOfTime {}
     else => fail CannotLook {}
   }
 }

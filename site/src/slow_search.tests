@@ -2,7 +2,7 @@
 import json
 import test_tabs { BrowserTab, becomes_true, css, open_blank_tab }
 import ./deal { Shift }
-import ./driver { ask, choose, open_game, open_played }
+import ./driver { ask, choose, expect_in_reach, open_game, open_played }
 import ./planner { Puzzle }
 import ./searcher { Searcher }
 import ./stories { game_of, story_of, to_a_dead_end, to_the_last_turn }
@@ -28,7 +28,7 @@ with test_tabs, Searcher = SlowSearcher {}
 fn look_back(tab: BrowserTab) -> Text {
   choose(tab, "Look back")
   expect becomes_true(30s, () => not tab.has_text(css("main"), "Looking"))
-  tab.texts(css(".ending .answer, main:not(:has(.ending)) .guidance p:not(.warning)")).join("")
+  tab.texts(css(".ending .answer, main:not(:has(.ending)) .guidance p:not(.warning)")).join(" ")
 }
 
 const out_of_time = "The search ran out of time. Please try again."
@@ -48,7 +48,7 @@ test "“Look back” says that it ran out of time, and looking again gives the 
   (slow_searches, said) = each(
     (
       3,
-      "There's a way to win from 23 steps back. The search ran out of time, so a later position may do. Try again.",
+      "There's a way to win from 23 steps back. I ran out of time. A later position may do, so try again.",
     ),
     (8, out_of_time),
   )
@@ -84,15 +84,49 @@ test "whichever searches run out of time, the answer says so, and never that no 
   said = look_back(tab)
   was_slow = Searcher.timeouts > 0
   expect said.contains("ran out of time") == was_slow and tab.is_visible("Look back") == was_slow
-  expect said.contains("a later position may do") == (was_slow and tab.is_visible("Go back"))
+  expect said.contains("A later position may do") == (was_slow and tab.is_visible("Go back"))
 
   // Each of these deals can be won from its start.
   expect not said.contains("no way")
 }
 
 test "when every search finishes and finds nothing, the page says that it found no way" {
-  tab = open_played(:branch, 1, each("", "C C"))
-  for _ in 0..8 { Searcher.find_steps.answer_next(:finished(none)) }
+  (steps, searches) = each(("", 1), ("C C", 3))
+  tab = open_played(:branch, 1, steps)
+  for _ in 0..searches { Searcher.find_steps.answer_next(:finished(none)) }
   expect ask(tab) == "I found no way to win from here, though there may be one."
   expect look_back(tab) == "I found no way to win, even from the start of this deal."
+}
+
+test "looking back after “Can I win?” ran out of time gives a yes, if there's a way from here" {
+  tab = open_played(:branch, 29, to_the_last_turn)
+  Searcher.is_slow = [true]
+  ask(tab)
+  expect look_back(tab).starts_with("Yes, in 1 step, with 740 points.")
+}
+
+test "an answer that only changes the notice's words starts its buttons' second again" {
+  tab = open_played(:branch, 29, "{to_the_last_turn} 721")
+  Searcher.is_slow = List.filled(8, true)
+  expect look_back(tab) == out_of_time
+  expect tab.count(css(".ending [aria-disabled='true']")) == 4
+}
+
+test "an offer that tells of the time fits beside the warning, and the board stays put" {
+  set_time_limit(240s)
+  tab = open_played(:rush, 462, to_a_dead_end)
+  for (width, height) in [
+    (360, 640), (390, 844), (320, 568), (640, 360), (844, 390), (800, 600), (1280, 800),
+    (1920, 1080),
+  ] {
+    tab.resize(width, height)
+    board = tab.bounding_box(css("#board"))
+    Searcher.is_slow = [true, true]
+
+    // A click on the button would scroll the smallest screen.
+    tab.press("w")
+    expect look_back(tab).contains("A later position may do")
+    expect tab.bounding_box(css("#board")) == board
+    expect_in_reach(tab, width, height)
+  }
 }

@@ -12,10 +12,14 @@ pub type Answer =
   | yes(Way)
   | no_way
   | looking_back
-  | earlier(steps_back: Int, way: Way)
+  | earlier(steps_back: Int, way: Way, ran_out_of_time: Bool)
   | none_earlier
+  | out_of_time
   | cannot_look
   | cannot_show
+
+// Whether it says that a search ran out of time.
+pub fn Answer.tells_of_time(self) -> Bool { self is :out_of_time | :earlier(_, _, true) }
 
 // Whether the rules accept each of these steps in turn, and they end in a cleared shed with this
 // score.

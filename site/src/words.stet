@@ -77,13 +77,20 @@ pub fn answer(given: Answer) -> Text {
     :yes(found) => "{yes(found)} After “Show me”, this deal never sets a best score."
     :no_way => "I found no way to win from here, though there may be one."
     :looking_back => "Looking back through the game…"
-    :earlier(steps_back, _) =>
+    :earlier(steps_back, ..) =>
       "There's a way to win from {steps_back.with_noun("step", "steps")} back."
     :none_earlier => "I found no way to win, even from the start of this deal."
+    :out_of_time => "The search ran out of time. Please try again."
     :cannot_look => "The search couldn't be loaded. Check your connection, and try again."
     :cannot_show =>
       "The browser can't save that you've been shown this deal, so I can't show the way."
   }
+}
+
+// What has to be said beside that answer.
+pub fn caveat(given: Answer) -> Text? {
+  if given is not :earlier(_, _, true) { return none }
+  "I ran out of time. A later position may do, so try again."
 }
 
 fn yes(found: Way) -> Text {
