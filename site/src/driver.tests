@@ -110,6 +110,11 @@ pub fn Pointer.press(self, tab: BrowserTab, at: Pixel) {
   tab.pointer_down()
 }
 
+pub fn Pointer.slide(self, tab: BrowserTab, to: Pixel) {
+  if self == :finger { return tab.finger_move(css("html"), to.x, to.y) }
+  tab.point_at(css("html"), to.x, to.y)
+}
+
 pub fn Pointer.lift(self, tab: BrowserTab) {
   if self == :finger { tab.finger_up() } else { tab.pointer_up() }
 }

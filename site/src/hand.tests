@@ -1,5 +1,8 @@
-import test_tabs { BrowserTab, css }
-import ./driver { advice, card, drawn, on_track, open_game, play, track }
+import test_tabs { BrowserTab, css, wait }
+import ./driver {
+  Pixel, Pointer, advice, card, drawn, middle, on_track, open_game, open_on_phone, play, track,
+  turns,
+}
 
 with test_tabs
 
@@ -66,4 +69,51 @@ test "a finger can tap or drag, and an interrupted drag moves nothing" {
   tab.finger_move(free_place(8), 20.0, 20.0)
   tab.finger_up()
   expect on_track(tab, 8) == "<rL2 r1>"
+}
+
+// Presses at the first place, slides through the rest, and lifts.
+fn trace_out(tab: BrowserTab, pointer: Pointer, places: [Pixel]) {
+  pointer.press(tab, places[0])
+  for place in places[1..] { pointer.slide(tab, place) }
+  pointer.lift(tab)
+}
+
+test "a tap that slips on another track's card still makes the move" {
+  set_time_limit(120s)
+  tab = open_on_phone(:branch, 1, "")
+  tab.tap(card(1, 2))
+  slip = each(5.0, 8.0, 12.0)
+  trace_out(tab, each(Pointer.all), [
+    Pixel { x: 256.0, y: 397.0 },
+    Pixel { x: 256.0 + slip, y: 397.0 },
+  ])
+  wait(2s)
+  expect on_track(tab, 1) == "<r1" and on_track(tab, 6) == "r3> <b2"
+  expect turns(tab) == "5 turns" and tab.count(css(".held")) == 0
+}
+
+test "a tap that slips on a full track is refused, and the card stays in hand" {
+  tab = open_on_phone(:rush, 162, "243 181")
+  tab.press("7")
+  at = middle(tab, card(4, each(1, 6)))
+  trace_out(tab, Pointer.finger, [at, Pixel { x: at.x + 8.0, y: at.y }])
+  expect advice(tab).ends_with("There's no room. A track holds only six cards.")
+  expect tab.count(css("#track-7 .held")) == 1 and turns(tab) == "3 turns"
+}
+
+test "with a card in hand, a drag that leaves its track takes the dragged card instead" {
+  set_time_limit(120s)
+  tab = open_on_phone(:branch, 1, "")
+  tab.tap(card(1, 2))
+  (red_3, track_2) = (middle(tab, card(6, 1)), middle(tab, card(2, 1)))
+  comes_back = each(false, true)
+  trace_out(
+    tab,
+    each(Pointer.all),
+    if comes_back { [red_3, track_2, red_3].list() } else { [red_3, track_2].list() },
+  )
+  wait(2s)
+  expect on_track(tab, 1) == "<r1 b2>"
+  expect on_track(tab, 2) == if comes_back { "<b3 <r2" } else { "<b3 <r2 <r3" }
+  expect drawn(tab, "#track-6 .held") == if comes_back { "r3>" } else { "" }
 }
