@@ -72,10 +72,10 @@ test "a finger can tap or drag, and an interrupted drag moves nothing" {
 }
 
 // Presses at the first place, slides through the rest, and lifts.
-fn trace_out(tab: BrowserTab, pointer: Pointer, places: [Pixel]) {
-  pointer.press(tab, places[0])
-  for place in places[1..] { pointer.slide(tab, place) }
-  pointer.lift(tab)
+fn trace_out(tab: BrowserTab, device: Pointer, places: [Pixel]) {
+  device.press(tab, places[0])
+  for place in places[1..] { device.slide(tab, place) }
+  device.lift(tab)
 }
 
 test "a tap that slips on another track's card still makes the move" {
@@ -116,4 +116,46 @@ test "with a card in hand, a drag that leaves its track takes the dragged card i
   expect on_track(tab, 1) == "<r1 b2>"
   expect on_track(tab, 2) == if comes_back { "<b3 <r2" } else { "<b3 <r2 <r3" }
   expect drawn(tab, "#track-6 .held") == if comes_back { "r3>" } else { "" }
+}
+
+test "with cards in hand, a press that stays on another track is a tap, wherever it begins and ends" {
+  set_time_limit(240s)
+  tab = open_game()
+  (device, width, height) = each((Pointer.finger, 360, 640), (Pointer.mouse, 1280, 800))
+  tab.resize(width, height)
+  parts = [card(2, 1), card(2, 2), free_place(2), track(2)].map(it => middle(tab, it))
+  for from in parts {
+    for to in parts {
+      tab.press("1")
+      device.press(tab, from)
+      device.slide(tab, to)
+      wait(1s)
+      expect drawn(tab, "#track-1 .held") == "b2>"
+      device.lift(tab)
+      expect on_track(tab, 2) == "<b3 <r2 <b2" and tab.count(css(".held, .dragged")) == 0
+      tab.press("u")
+      expect tab.is_disabled("Undo")
+    }
+  }
+}
+
+test "with cards in hand, a swipe from a free place to another track plays nothing" {
+  tab = open_on_phone(:branch, 1, "")
+  tab.press("1")
+  trace_out(tab, each(Pointer.all), [middle(tab, free_place(6)), middle(tab, free_place(3))])
+  expect tab.is_disabled("Undo")
+}
+
+test "with cards in hand, a touch that's interrupted or joined by a second finger plays nothing" {
+  tab = open_on_phone(:branch, 1, "")
+  tab.press("1")
+  Pointer.finger.press(tab, middle(tab, each(free_place(6), card(6, 1))))
+  if each(false, true) {
+    tab.cancel_touch()
+  } else {
+    tab.finger_down(free_place(3), 10.0, 10.0, finger: 2)
+    for finger in [2, 1] { tab.finger_up(finger: finger) }
+  }
+
+  expect tab.is_disabled("Undo") and drawn(tab, "#track-1 .held") == "b2>"
 }
