@@ -159,3 +159,12 @@ test "with cards in hand, a touch that's interrupted or joined by a second finge
 
   expect tab.is_disabled("Undo") and drawn(tab, "#track-1 .held") == "b2>"
 }
+
+test "the first tap after a finger's drag counts, wherever it lands" {
+  set_time_limit(120s)
+  tab = open_on_phone(:branch, 1, "")
+  trace_out(tab, :finger, [middle(tab, card(6, 1)), middle(tab, card(2, 1))])
+  wait(2s)
+  tab.tap(each(card(1, 2), free_place(1), track(1)))
+  expect drawn(tab, "#track-1 .held") == "b2>"
+}
