@@ -11,7 +11,7 @@ A patience game in a railway roundhouse, where the only way to move a run of car
 
 Send out every train before the shed closes. **Teach me** starts three short lessons.
 
-- **Move.** Pick a card and then another track, or drag it there. The cards between it and the turntable go too. They land in reverse order, each facing the other way. The table holds four cards, and a track holds six.
+- **Move.** Pick a card and then another track, or drag it there. The cards between it and the turntable go too. They land in reverse order, each facing the other way. The table holds four cards, and a track holds six. With cards in hand, a press that stays on one other track until it lifts is a tap on that track, however far it slips. A drag from a card that leaves its track takes that card instead.
 - **Trains.** A locomotive that's marked 1–3 leaves when it stands at a door, facing out, with wagons 1, 2 and 3 of its color behind it. Anything behind those rolls up to the door. Each wagon earns 20, and 10 more if it faces forward.
 - **Arrivals.** After every five or six turns, four cards come in, each where its dotted copy shows. If one finds its track full, or they leave every track full, the yard jams and you lose. A line under the board warns of both for as long as the game is on, along with anything that's said about a held card, a hint, a refusal or a lesson. There's always room for the two, so the board never moves. Calling them early earns 15 for each turn that you give up. That's refused, with the reason, just when they would jam the yard.
 - **Auto-call.** While this switch is on, a move of yours that sends out a train is followed by one early call, just as if you'd pressed Call early. The line under the board says so, with the points. Nothing is called if the move brought in the arrivals by itself, if no cards are left to come, if the call would be refused, or if it would take the game off a way that's shown in that tab. A call that's missed isn't made up later, and a train that leaves as cards come in calls nothing. The call is a step of its own, so one Undo takes back just the call. Turning the switch on, reloading and Undo never call anything. It's off at first, the browser remembers it, and all its tabs share it.
@@ -99,7 +99,7 @@ The searches aren't proved. What one finds is checked on every call, by playing 
 - That tabs share the Auto-call switch, and that turning it on, reloading and Undo call nothing.
 - The deck and the shuffle, and that each particular card is kept through a whole game. A checksum pins all 99,999 deals of each shift, with its pace, and an old saved game of each is loaded in the page.
 - That the page hands the rules the action that the player chose, and shows what they answer. That includes the wording of a hint, and where the cards are drawn during a scene.
-- All else that the page shows and does: previews, dragging, keys, lessons, the browser's storage, best scores and the layout on a phone. The sound's switch is tested, but not the sounds.
+- All else that the page shows and does: previews, dragging, taps that slip, keys, lessons, the browser's storage, best scores and the layout on a phone. The sound's switch is tested, but not the sounds.
 
 ## The code
 

@@ -21,12 +21,15 @@ pub view Board(shown: Game) {
     viewBox={screen.view_box}
     role="group"
     aria-label="The roundhouse"
-    on.pointerdown={hand.begin_gesture()}
+    on.pointerdown={hand.begin_gesture(none, event)}
+    on.pointerup={hand.end_tap()}
+    on.pointercancel={hand.give_up_tap()}
     on.touchmove={if hand.is_pressed { event.prevent_default() }}
   >
     <g
       transform="rotate({screen.tilt})"
       role="presentation"
+      on.pointermove={hand.slide(event.client_x, event.client_y)}
       on.click={if hand.is_real_click() { session.let_go() }}
     >
       <Grounds/>

@@ -1,4 +1,5 @@
-// Dragging a run to another track.
+// Taking a run to another track, by a drag or a tap.
+import browser
 import page
 import extra/sortable/dragging
 import ./card_art { CardArt }
@@ -17,35 +18,68 @@ live drag = dragging.drag<(Track, Int)>(
 // Where the pointer is on the ground plan, during a drag.
 var pointer: Point? = none
 
-pub live is_pressed = @drag.is_pressed
+// With cards in hand, a press on another track is a tap for as long as it stays on that track.
+var tapped: Track? = none
 
-// The browser sends a click when a drag ends, which mustn't count as a choice.
-var has_dragged = false
+// The card that a drag began on, until it's picked up. That waits while the press may be a tap.
+var to_lift: (Track, Int)? = none
 
-pub fn begin_gesture() { @has_dragged = false }
+pub live is_pressed = @drag.is_pressed or @tapped is not none
 
-pub fn is_real_click() -> Bool { not replace(edit @has_dragged, false) }
+// The browser may send a click after a drag or a tap that's been dealt with here.
+var is_click_spent = false
+
+pub fn is_real_click() -> Bool { not replace(edit @is_click_spent, false) }
+
+// Every press on the board begins with this. A second finger makes it a pinch, and not a tap.
+pub fn begin_gesture(track: Track?, event: PointerEvent) {
+  event.stop_propagation()
+  @is_click_spent = false
+  is_second = browser.event_of(event.handle)?.as<browser.PointerEvent>()?.is_primary == false
+  is_target = session.held is some(run) and run.track != track
+  @tapped = if is_target and event.button == 0 and not is_second { track } else { none }
+}
 
 // A card is its own handle, so a finger needn't rest on it first.
 pub fn press(track: Track, place: Int, event: PointerEvent) {
+  begin_gesture(track, event)
   _ = @drag.begin((track, place), event.handle, on_handle: true)
 }
 
+pub fn slide(x: F64, y: F64) {
+  if @tapped is not none and plan.track_at(on_board(x, y) else return) != @tapped { give_up_tap() }
+}
+
+pub fn give_up_tap() { @tapped = none }
+
+// This doesn't wait for a click, since a finger that has slid or rested gives none.
+pub fn end_tap() {
+  track = @tapped.take() else return
+  @drag.stop()
+  @is_click_spent = true
+  session.choose_track(track)
+}
+
+fn on_board(x: F64, y: F64) -> Point? { screen.on_plan(x, y, try page.rect("#board")) }
+
 fn lift(track: Track, place: Int) {
-  session.lift(track, place)
+  @to_lift = (track, place)
   follow()
 }
 
 fn follow() {
-  box = page.rect("#board") else return
-  point = screen.on_plan(@drag.pointer.x, @drag.pointer.y, box)
+  slide(@drag.pointer.x, @drag.pointer.y)
+  if @tapped is not none { return }
+  if @to_lift.take() is some((track, place)) { session.lift(track, place) }
+  point = on_board(@drag.pointer.x, @drag.pointer.y) else return
   @pointer = point
-  @has_dragged = true
+  @is_click_spent = true
   session.aim_at(plan.track_at(point))
 }
 
 fn drop() {
   follow()
+  if @tapped is not none { return end_tap() }
   session.drop()
   @pointer = none
 }
@@ -53,6 +87,7 @@ fn drop() {
 // Puts down whatever is held, whether it was dragged or clicked.
 pub fn cancel() {
   @drag.stop()
+  give_up_tap()
   session.let_go()
   @pointer = none
 }

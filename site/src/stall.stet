@@ -34,6 +34,7 @@ pub view Stall(track: Track, cards: [Card], booked: Card?) {
     }
     on.keydown.enter.prevent={session.choose_track(track)}
     on.keydown.space.prevent={session.choose_track(track)}
+    on.pointerdown={hand.begin_gesture(track, event)}
     on.pointerenter={session.aim_at(track)}
     on.pointerleave={session.aim_at(none)}
     on.focus={session.aim_at(track)}
