@@ -1,5 +1,6 @@
-import test_tabs { css }
-import ./driver { drawn, on_track, open_game, play, score, title }
+import test_tabs { BrowserTab, css, wait }
+import ./driver { drawn, on_track, open_game, open_played, play, score, title, turns }
+import ./stories { to_the_last_turn }
 
 with test_tabs
 
@@ -24,6 +25,27 @@ test "a key that's held down calls only one batch" {
   tab.key_repeat("c")
   tab.key_up("c")
   expect score(tab) == "90"
+}
+
+// Holds keys such as "ctrl+z" for a tenth of a second for each repeat.
+fn hold(tab: BrowserTab, chord: Str, repeats: Int) {
+  keys = chord.split('+').list()
+  for key in keys { tab.key_down(key) }
+  for _ in 0..repeats {
+    wait(100ms)
+    tab.key_repeat(keys[keys.size - 1])
+  }
+
+  for key in reverse keys { tab.key_up(key) }
+}
+
+test "holding U or Ctrl+Z undoes one step, and pressing it again undoes another" {
+  tab = open_played(:branch, 29, "{to_the_last_turn} 721")
+  chord = each("u", "ctrl+z")
+  hold(tab, chord, 20)
+  expect score(tab) == "660" and turns(tab) == "1 turn"
+  tab.press(chord)
+  expect turns(tab) == "2 turns"
 }
 
 test "keys do nothing to the game behind a dialog" {
