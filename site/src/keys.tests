@@ -1,5 +1,7 @@
 import test_tabs { BrowserTab, css, wait }
-import ./driver { drawn, on_track, open_game, open_played, play, score, title, turns }
+import ./driver {
+  ask, drawn, on_track, open_game, open_played, open_with_way, play, score, title, turns,
+}
 import ./stories { to_the_last_turn }
 
 with test_tabs
@@ -46,6 +48,20 @@ test "holding U or Ctrl+Z undoes one step, and pressing it again undoes another"
   expect score(tab) == "660" and turns(tab) == "1 turn"
   tab.press(chord)
   expect turns(tab) == "2 turns"
+}
+
+test "no shortcut does anything more for being held" {
+  set_time_limit(120s)
+
+  // With a way on show, N has a step to take.
+  tab = open_with_way("C C", "C 253 542 523 184 822 511 411 814 721 641 362 624 423 711")
+  ask(tab)
+  tab.click("Show me")
+  keys = each(commands).keys.replace("mod", "ctrl").split('+').list()
+  for key in keys { tab.key_down(key) }
+  pressed = tab.screen()
+  tab.key_repeat(keys[keys.size - 1])
+  expect tab.screen() == pressed
 }
 
 test "keys do nothing to the game behind a dialog" {
