@@ -22,7 +22,7 @@ Send out every train before the shed closes. **Teach me** starts three short les
 - **Show me** comes with a yes. It points out the way's next step, which you can make yourself or by **Next step**. The way stays up while you follow it, and Undo steps back along it as far as where it began. Any other change to the game drops it, a restart included. You can hide it, and showing a hint hides it. While you're still on it, asking again gives the rest of it, even after a reload.
 - **Look back** is offered when no way is found, when a search has run out of time, and on a lost game's notice. Within thirty seconds it finds an earlier position that has a way, where it found none one step later, or says that it found none even from the start. If any of its searches ran out of time, it says so, and never that it found none. It still offers any way that it did find, and adds that a later position may do. After running out of time in a game that's still on, it begins with the position that you're in, and gives a yes if that has a way. Nothing changes until you accept, which is like so many Undos and leaves the yes on show.
 - **Best scores.** Asking and looking back are free. But once you've pressed Show me, that deal of that shift never sets a best score in this browser. Best scores that are already kept stay. If the browser can't save that you've been shown the deal, Show me is refused, with the reason.
-- **Keys.** Press a track's number once for each card, and then the number of the track to take them to. Escape puts them down, C calls early, A turns Auto-call on or off, H shows the hint, W asks whether you can win, N takes the next step of a way that's shown, and U undoes.
+- **Keys.** Press a track's number once for each card, and then the number of the track to take them to. Escape puts them down, C calls early, A turns Auto-call on or off, H shows the hint, W asks whether you can win, N takes the next step of a way that's shown, and U or Ctrl+Z undoes. Each of these acts once, however long it's held.
 
 There are three shifts, of 6, 9 and 12 trains, each with 99,999 numbered deals and a deal of the day. Deals are shuffled, so some may not be winnable. The browser keeps your game and your best winning scores. All its tabs share one game, and a tab that has fallen behind catches up in place of taking your move.
 

@@ -31,8 +31,8 @@ var listener = shortcuts.Listener()
 pub fn press(key: KeyEvent) {
   shortcut = @listener.press(key, commands) else return
 
-  // Only Undo repeats, since a key that's held too long shouldn't spend turns.
-  if key.repeat and shortcut != :undo { return }
+  // A key that's held too long shouldn't spend turns, or undo steps that nothing can bring back.
+  if key.repeat { return }
   match shortcut {
     :track(track) => session.choose_track(track)
     :put_down => hand.cancel()
