@@ -80,7 +80,7 @@ The searches aren't proved. What one finds is checked on every call, by playing 
 - **A way really wins from the position that it was checked against.** Every step is accepted, and the shed is cleared at the last step and not before, with just the score that's given. That it lapses when the game changes is only tested.
 - **A saved way is offered again only if you've followed it** from where it began. You get the rest of its steps, and they win from where you stand.
 - **The checks turn down nothing that's right:** no hint of up to four moves that keeps both promises, and no steps that win.
-- **A search that ran out of time never counts as one that found no way.** Look back's answer tells of the time just when one of its searches ran out, and is that there's no way only if they all finished. That "Can I win?" passes on what its search said, the wording, and that Look back searches the position that you're in when it has to, are only tested.
+- **Look back owns up to running out of time.** Unless the search can't be loaded, its answer tells of the time just when one of its searches ran out. It answers that it found no way only if they all finished. Three things are only tested: the wording, that "Can I win?" does the same, and that Look back searches the position that you're in when it has to.
 - **Of where Look back goes, only its narrowing down is proved.** Each position that it picks lies between one where a way was found, if there's been one, and one that was ruled out or ran out of time. It has no more to pick just when no position is left between them. That it searches those positions, and takes you back to the right one, is only tested. A later position may still be winnable, since a search can miss a way or run out of time.
 
 **Saved games and best scores**

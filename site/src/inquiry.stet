@@ -55,12 +55,16 @@ pub action look_back() {
   is_stuck = @answer == :no_way or session.current.ending() is not none
   session.hush()
   @answer = :looking_back
-  give(await find_earlier_way(session.story, is_stuck) catch CannotLook(_) { return give(:cannot_look) })
+  found = await find_earlier_way(session.story, is_stuck) catch CannotLook(_) { :cannot_look }
+  give(found)
 }
 
 // Unless the game is known to be stuck where it stands, that position is searched too.
 fn find_earlier_way(take story: Playthrough, is_stuck: Bool) -> Answer {
-  claim if succeeds { result.tells_of_time() == (Searcher.find_steps returned :timed_out) }
+  claim if succeeds {
+    result.tells_of_time() == (Searcher.find_steps returned :timed_out)
+  }
+
   claim if succeeds and result is :none_earlier {
     (is_stuck or Searcher.find_steps called)
       and every Searcher.find_steps(_) returned reply { reply is :finished(_) }
