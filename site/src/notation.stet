@@ -34,5 +34,15 @@ pub fn yard_of(lines: [Str]) -> Yard {
 
 // Reads bookings such as "3:<r1 5:bL2>", whose tracks are numbered from 1, as they are on the page.
 pub fn bookings_of(line: Str) -> List<Booking> {
+  require line.words().list().all(word => is_booking(word))
+
   line.words().list().map(word => Booking { track: Track(word[0] - '1'), card: card_of(word[2..]) })
+}
+
+fn is_booking(word: Str) -> Bool {
+  match word.replace("<", "").replace(">", "").bytes {
+    ['1'..='8', ':', letter, '1'..='4'] | ['1'..='8', ':', letter, 'L', '2'..='4'] =>
+      word[1] == ':' and letters.bytes.has(letter)
+    else => false
+  }
 }
