@@ -1,7 +1,8 @@
 import json
-import test_tabs { css, wait }
+import test_tabs { becomes_true, css, wait }
 import ./driver {
-  advice, ask, card, lines, open_game, open_played, open_rush_hour, open_with_way, play, score,
+  advice, ask, card, drawn, lines, open_game, open_played, open_rush_hour, open_with_way, play,
+  score,
 }
 import ./stories { opening, story_of, to_a_dead_end, to_the_last_turn }
 
@@ -96,4 +97,21 @@ test "a stored way that doesn't win, or can't be read, is never offered" {
   tab = open_with_way(opening, "721 271")
   if each(false, true) { tab.store(:local, "turntable.way", "garbage") }
   expect ask(tab).starts_with("Yes, in 1 step, with 790 points.")
+}
+
+test "an answer replaces a hint but leaves the hand, and a hint only covers an answer" {
+  tab = open_game()
+  for key in ["h", "1"] { tab.press(key) }
+  expect tab.count(css(".route")) == 1 and drawn(tab, "#track-1 .held") == "b2>"
+  tab.press("w")
+  expect tab.count(css(".route")) == 0
+  expect becomes_true(5s, () => tab.is_visible("Show me"))
+  answer = advice(tab)
+  expect answer.starts_with("Yes, in 21 steps, with 545 points.")
+  expect tab.count(css(".route")) == 0 and drawn(tab, "#track-1 .held") == "b2>"
+  tab.press("h")
+  expect tab.count(css(".held")) == 0 and not tab.is_visible("Show me")
+  expect advice(tab).starts_with("To send out the red 1–2 train")
+  tab.press("h")
+  expect advice(tab) == answer and tab.is_visible("Show me")
 }

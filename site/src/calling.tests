@@ -1,6 +1,6 @@
 // Auto-call, as it's played on the page.
 import json
-import test_tabs { BrowserTab, css, wait }
+import test_tabs { BrowserTab, becomes_true, css, wait }
 import ./deal { DealNumber, Shift }
 import ./driver {
   advice, ask, best_scores, lines, notice, open_game, open_played, open_with_way, play, score,
@@ -168,6 +168,23 @@ test "a call is told of beside a warning about the batch after it, until the nex
   expect lines(tab) == [warning, "The arrivals were called, for 15 points."]
   play(tab, "211")
   expect lines(tab) == [warning]
+}
+
+test "word of a call comes back after a card in hand or a way, but isn't added to a later way" {
+  tab = open_switched_on(:branch, 27)
+  play(tab, "382")
+  news = "Away goes the blue 1–2 train, for 50 points. The arrivals were called, for 75 points."
+  expect lines(tab) == [news]
+  tab.press("1")
+  expect lines(tab) == ["1 card from track 1. Now choose another track."]
+  tab.press("escape")
+  expect lines(tab) == [news]
+  tab.press("w")
+  expect becomes_true(5s, () => tab.is_visible("Show me"))
+  tab.click("Show me")
+  expect lines(tab) == ["15 steps left. Next, move 2 cards from track 1 to 3."]
+  tab.click("Hide")
+  expect lines(tab) == [news]
 }
 
 test "a call that clears the shed is told of, and sets the best score with its bonus" {

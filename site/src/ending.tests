@@ -1,6 +1,7 @@
 import test_tabs { BrowserTab, css }
 import ./driver {
-  best_scores, choose, notice, on_track, open_game, open_played, play, score, title, uncounted,
+  best_scores, choose, lines, notice, on_track, open_game, open_played, play, score, title,
+  uncounted,
 }
 import ./stories { opening }
 
@@ -41,6 +42,14 @@ test "a jam ends the game, and can be taken back" {
   expect tab.count(css(".held")) == 0
   choose(tab, "Take that back")
   expect notice(tab) == [] and on_track(tab, 7) == "rL3> <r3"
+}
+
+test "a yard that's full says so, and a call is then refused because the game is over" {
+  tab = open_played(:rush, 3774, "C C C C C C")
+  play(tab, "341 631 461 341 431")
+  expect notice(tab) == ["The yard is jammed", "Every track is full, so nothing can move."]
+  tab.press("c")
+  expect lines(tab) == ["This game is over."] and score(tab) == "450"
 }
 
 test "the shed closes when the turns run out" {

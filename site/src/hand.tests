@@ -168,3 +168,12 @@ test "the first tap after a finger's drag counts, wherever it lands" {
   tab.tap(each(card(1, 2), free_place(1), track(1)))
   expect drawn(tab, "#track-1 .held") == "b2>"
 }
+
+test "with a card in hand, a right click on another track plays nothing, and a left click does" {
+  tab = open_game()
+  tab.press("1")
+  tab.right_click(each(card(6, 1), track(6)))
+  expect drawn(tab, "#track-1 .held") == "b2>" and turns(tab) == "6 turns"
+  tab.click(track(6))
+  expect on_track(tab, 1) == "<r1" and on_track(tab, 6) == "r3> <b2" and turns(tab) == "5 turns"
+}

@@ -1,5 +1,5 @@
 import test_tabs { css }
-import ./driver { advice, choose, on_track, open_game, play, score, title }
+import ./driver { advice, choose, on_track, open_game, play, score, title, turns }
 
 with test_tabs
 
@@ -43,4 +43,16 @@ test "a lesson leaves the game that was under way as it stood" {
   play(tab, "353")
   if each(false, true) { tab.reload() } else { tab.click("Leave the lesson") }
   expect title(tab) == "Branch line, deal 1" and on_track(tab, 5) == "r2> <b2 r1>"
+}
+
+test "a lesson goes on while another tab plays, and leaving it shows that tab's game" {
+  (here, there) = (open_game(), open_game())
+  for control in ["Rules", "Take the lessons"] { here.click(control) }
+  play(here, "351")
+  there.click("Call early")
+  expect title(here) == "Lesson 1 of 3: End for end"
+  expect on_track(here, 5) == "<rL2" and turns(here) == "7 turns"
+  here.click("Leave the lesson")
+  expect title(here) == "Branch line, deal 1" and score(here) == "90"
+  expect here.is_visible("8 cards still to come")
 }

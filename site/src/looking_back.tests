@@ -1,8 +1,8 @@
 import json
 import test_tabs { BrowserTab, becomes_true, css, wait }
 import ./driver {
-  advice, ask, best_scores, choose, lines, notice, open_game, open_played, play, score, title,
-  turns,
+  Pixel, Pointer, advice, ask, best_scores, choose, lines, notice, open_game, open_played, play,
+  score, title, turns,
 }
 import ./stories { story_of, to_a_dead_end, to_the_last_turn }
 
@@ -81,4 +81,25 @@ test "a lost lesson offers no looking back" {
   tab.click("Teach me")
   play(tab, "341 431 ".repeat(4))
   expect tab.is_visible("Take that back") and not tab.is_visible("Look back")
+}
+
+test "a double click on “Go back” doesn't press the “Show me” that comes up under it" {
+  set_time_limit(120s)
+  tab = open_played(:rush, 462, to_a_dead_end)
+  tab.resize(1280, 800)
+  tab.press("w")
+  expect becomes_true(5s, () => tab.is_visible("Look back"))
+  look_back(tab)
+  go_back = tab.bounding_box("Go back")
+  (across, down) = (go_back.width - 5.0, go_back.height / 2.0)
+  tab.point_at("Go back", across, down)
+  tab.double_click("Go back")
+  expect score(tab) == "75" and turns(tab) == "2 turns"
+  expect advice(tab).contains("Yes, in 40 steps, with 1070 points.")
+  expect tab.is_visible("Show me") and tab.stored(:local, "turntable.shown.rush.462") is none
+
+  // A single click in the same place does press it.
+  wait(1s)
+  Pointer.mouse.tap(tab, Pixel { x: go_back.x + across, y: go_back.y + down })
+  expect tab.stored(:local, "turntable.shown.rush.462") == "true"
 }

@@ -130,3 +130,19 @@ test "an offer that tells of the time fits beside the warning, and the board sta
     expect_in_reach(tab, width, height)
   }
 }
+
+const not_loaded = "The search couldn't be loaded. Check your connection, and try again."
+
+test "if the search can't be loaded, “Can I win?” says so, and offers nothing" {
+  tab = open_game()
+  Searcher.find_steps.answer_next(:not_loaded)
+  expect ask(tab) == not_loaded and tab.count(css(".guidance button")) == 0
+}
+
+test "if the search can't be loaded, a lost game's notice says so, and keeps its buttons" {
+  tab = open_played(:branch, 29, "{to_the_last_turn} 721")
+  Searcher.find_steps.answer_next(:not_loaded)
+  expect look_back(tab) == not_loaded
+  expect tab.texts(css(".ending button"))
+    == ["Take that back", "Look back", "Play it again", "Another deal"]
+}

@@ -114,6 +114,13 @@ test "Hide or a hint hides a way, and asking brings back the same one" {
   expect show_way(tab) == (3, 780) and tab.attribute("Hint", "aria-pressed") == "false"
 }
 
+test "a double click on “Next step” takes two steps" {
+  tab = open_with_way(opening, "721 271 711")
+  show_way(tab)
+  tab.double_click("Next step")
+  expect directions(tab) == "1 step left. Next, move 1 card from track 7 to 1."
+}
+
 test "a restart drops a way, even one that began at the start, in this tab or another" {
   (here, there) = (open_with_way("", "{opening} 711"), open_game())
   show_way(here)
