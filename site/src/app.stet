@@ -7,6 +7,7 @@ import ./help { Help }
 import ./keys
 import ./new_game { NewGame }
 import ./panel { AskButton, CallButton, Departures, HintButton, Score, Timetable }
+import ./remarks
 import ./searcher { InWorker, Searcher }
 import ./session
 import ./sound
@@ -45,7 +46,7 @@ view Page() {
       </div>
       <Departures shown={session.shown}/>
       <Score shown={session.shown}/>
-      <div class="menu" role="presentation" on.click={session.note_activity()}>
+      <div class="menu" role="presentation" on.click={remarks.dismiss_lost_save()}>
         <label class="auto-call">
           <input
             type="checkbox"

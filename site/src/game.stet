@@ -284,6 +284,9 @@ pub fn Game.train_points(self) -> Int { @departed.sum(it => it.points()) }
 
 pub fn Game.early_points(self) -> Int { @early_turns * points_per_early_turn }
 
+// What an early call would earn now.
+pub fn Game.call_bonus(self) -> Int { @turns_left * points_per_early_turn }
+
 pub fn Game.spare_points(self) -> Int {
   if @ending() == :cleared { @turns_left * points_per_spare_turn } else { 0 }
 }

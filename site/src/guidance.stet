@@ -1,6 +1,7 @@
 // The lines under the board, which warn of a jam and say what to do next.
 import ./inquiry
 import ./lesson
+import ./remarks
 import ./session
 import ./words
 
@@ -12,7 +13,7 @@ pub view Guidance() {
       <div role="status" aria-atomic="false">
         if @is_jam_coming { <p class="warning">{words.jam_warning(session.shown)}</p> }
         if next_step() is some(step) {
-          <p class.complaint={session.complaint is not none}>{step}</p>
+          <p class.complaint={remarks.complaint is not none}>{step}</p>
         }
         if @said is some(given) and words.caveat(given) is some(caveat) {
           <p class="caveat">" {caveat}"</p>
@@ -24,7 +25,7 @@ pub view Guidance() {
 }
 
 // An answer's buttons are never offered without its words.
-live said = if session.complaint is none
+live said = if remarks.complaint is none
     and session.shown_hint is none
     and session.shown.ending() is none {
   inquiry.answer
@@ -60,8 +61,8 @@ view Choices() {
 
 // Returns none if there's nothing to add to the warning.
 fn next_step() -> Text? {
-  if session.complaint is some(complaint) { return complaint }
-  if session.is_save_lost { return words.unreadable_save }
+  if remarks.complaint is some(complaint) { return complaint }
+  if remarks.is_save_lost { return words.unreadable_save }
   if session.shown.ending() is some(ending) { return after_any_call(words.ending_title(ending)) }
   if session.shown_hint is some(hint) { return words.hint_steps(hint) }
   if inquiry.shown_way is some(shown) {
@@ -74,8 +75,8 @@ fn next_step() -> Text? {
     return "{run.count.with_noun("card", "cards")} from {words.track_name(run.track)}. Now choose another track."
   }
 
-  if @is_jam_coming { return session.call_bonus.map(words.called) }
-  if session.news is some(news) { return news }
+  if @is_jam_coming { return remarks.pressing_call.map(words.called) }
+  if remarks.news is some(news) and words.news(news) is some(told) { return told }
   if session.story.actions.is_empty() {
     return "Move a locomotive to a door, facing out, with its wagons behind it in order."
   }
@@ -85,5 +86,5 @@ fn next_step() -> Text? {
 
 // An automatic call is told of even when there's no room for the rest of the news.
 fn after_any_call(line: Str) -> Text {
-  if session.call_bonus is some(bonus) { "{words.called(bonus)} {line}" } else { line }
+  if remarks.pressing_call is some(call) { "{words.called(call)} {line}" } else { line }
 }

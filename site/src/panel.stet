@@ -1,6 +1,6 @@
 // The figures beside the board: the clock, the trains and the score.
 import icons { Icon }
-import ./game { Game, points_per_early_turn }
+import ./game { Game }
 import ./inquiry
 import ./roster { Service, roster }
 import ./session
@@ -42,9 +42,7 @@ pub view CallButton() {
   >
     <Icon name={icons.bell_ring}/>
     "Call early"
-    if @can_call {
-      <b>"+{session.current.turns_left * points_per_early_turn}"</b>
-    }
+    if @can_call { <b>"+{session.current.call_bonus()}"</b> }
   </button>
 }
 

@@ -1,11 +1,11 @@
 // The game that's being played, and the cards that the player has in hand.
 import storage
-import ./auto_call
-import ./game { Action, points_per_early_turn }
+import ./game { Action }
 import ./inquiry
-import ./motion { Scene }
+import ./outcome { outcome_of }
 import ./playback
 import ./playthrough { Playthrough, Setup }
+import ./remarks
 import ./saves
 import ./search
 import ./words
@@ -30,6 +30,7 @@ var practice: Playthrough? = none
 
 pub live story = @practice else @saved.value
 pub live is_newcomer = @saved.found is none and @practice is none
+pub live is_save_unreadable = @is_newcomer and @saved.is_unreadable
 pub live current = @story.replay() else panic("only allowed actions are recorded")
 
 pub live is_under_way = not @story.actions.is_empty() and @current.ending() is none
@@ -41,19 +42,6 @@ pub var held: Run? = none
 
 // The track that the pointer or the focus is on.
 pub var aim: Track? = none
-
-// Why the player's last try didn't work.
-pub var complaint: Text? = none
-
-// Whether the player has done anything since the page opened.
-var has_acted = false
-pub live is_save_lost = @is_newcomer and @saved.is_unreadable and not @has_acted
-
-// What followed from the last action.
-pub var news: Text? = none
-
-// What that action's automatic call earned, if it had one.
-pub var call_bonus: Int? = none
 
 // This follows from the game, so it can never be left over from an earlier position.
 pub live hint = search.find_hint(@current)
@@ -79,13 +67,10 @@ fn move_to(track: Track?) -> Move? {
 
 pub fn aim_at(track: Track?) { @aim = track }
 
-pub fn note_activity() { @has_acted = true }
-
 // Whatever the player does to the game begins with this.
 pub fn let_go() {
-  note_activity()
   @held = none
-  @complaint = none
+  remarks.dismiss_complaint()
 }
 
 fn pick_up(run: Run) {
@@ -93,9 +78,9 @@ fn pick_up(run: Run) {
   let_go()
   if @current.ending() is not none { return }
   if run.count > table_capacity {
-    @complaint = words.refusal(:table_too_short)
+    remarks.complain(words.refusal(:table_too_short))
   } else if run.count > @current.yard.tracks[run.track].size {
-    @complaint = words.refusal(:too_few_cards)
+    remarks.complain(words.refusal(:too_few_cards))
   } else {
     @held = run
   }
@@ -140,7 +125,7 @@ pub fn drop() {
 
 fn transfer(move: Move) {
   if @current.yard.refusal(move) is some(refusal) {
-    @complaint = words.refusal(refusal)
+    remarks.complain(words.refusal(refusal))
   } else {
     perform(:transfer(move))
   }
@@ -148,14 +133,14 @@ fn transfer(move: Move) {
 
 pub fn call_early() {
   if @current.objection_to_calling() is some(objection) {
-    @complaint = words.objection(objection)
+    remarks.complain(words.objection(objection))
   } else {
     perform(:call_early)
   }
 }
 
 pub fn toggle_auto_call() {
-  note_activity()
+  remarks.dismiss_lost_save()
   @auto_call_switch.set(not @is_auto_call_on)
 }
 
@@ -163,7 +148,11 @@ pub fn toggle_auto_call() {
 pub fn perform(action: Action) {
   // A tab can miss the news that another has turned the switch.
   @auto_call_switch.read_again()
-  outcome = outcome_of(action) catch _ { panic("the action was checked already") }
+  way = inquiry.shown_way?.steps else []
+  outcome = outcome_of(@current, action, @is_auto_call_on, way) catch _ {
+    panic("the action was checked already")
+  }
+
   let_go()
 
   // A hint stays up for as long as the player follows it.
@@ -178,25 +167,8 @@ pub fn perform(action: Action) {
     saves.note_cleared(shift, number, @current.score())
   }
 
-  @news = outcome.news
-  @call_bonus = outcome.bonus
+  remarks.report(outcome.news)
   playback.play(outcome.scenes)
-}
-
-// What there is to record, to show and to say for an action, with any automatic call after it.
-data Outcome { steps: List<Action>, scenes: List<Scene>, news: Text?, bonus: Int? = none }
-
-fn outcome_of(action: Action) -> Outcome {
-  steps = auto_call.steps_for(@current, action, @is_auto_call_on, inquiry.shown_way?.steps else [])
-  scenes = motion.scenes_of(@current, action)
-  [_, call] = steps else return Outcome { steps, scenes, news: words.news(scenes) }
-
-  var moved = copy @current
-  moved.play(action)
-  arrivals = motion.scenes_of(moved, call)
-  bonus = moved.turns_left * points_per_early_turn
-  said = words.news_with_call(scenes, bonus, arrivals)
-  Outcome { steps, scenes: scenes + arrivals, news: said, bonus }
 }
 
 pub fn undo() {
@@ -253,7 +225,7 @@ fn save(latest: Playthrough) fails OutOfDate {
 fn catch_up() {
   @saved.read_again()
   follow_other_tab()
-  @complaint = words.out_of_date
+  remarks.complain(words.out_of_date)
 }
 
 fn follow_other_tab() {
@@ -265,8 +237,7 @@ fn follow_other_tab() {
 fn clear_board() {
   playback.skip()
   let_go()
-  @news = none
-  @call_bonus = none
+  remarks.forget_news()
   @is_hint_wanted = false
 }
 
@@ -275,9 +246,8 @@ pub fn read_again() { @saved.read_again() }
 
 // Leaves the box under the board free for an answer.
 pub fn hush() {
-  note_activity()
-  @complaint = none
-  @call_bonus = none
+  remarks.dismiss_complaint()
+  remarks.stop_pressing_call()
   @is_hint_wanted = false
 }
 

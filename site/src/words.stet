@@ -2,7 +2,7 @@
 import ./card { Card }
 import ./game { Booking, Ending, Game, Objection }
 import ./hint { Hint }
-import ./motion { Scene }
+import ./outcome { AutomaticCall, News }
 import ./train { Train }
 import ./way { Answer, Way }
 import ./yard { Move, Refusal, Track, track_capacity, track_count }
@@ -126,31 +126,21 @@ pub fn ending_reason(ended: Game, ending: Ending) -> Text {
   }
 }
 
-fn departures(scenes: [Scene]) -> List<Text> {
-  var sentences = List<Text>()
-  for scene in scenes {
-    if scene.motion is :departure(_, left) {
-      sentences.push("Away goes {train_name(left)}, for {left.points()} points.")
-    }
+fn departure(left: Train) -> Text { "Away goes {train_name(left)}, for {left.points()} points." }
+
+pub fn called(call: AutomaticCall) -> Text { "The arrivals were called, for {call.bonus} points." }
+
+// Returns none if nothing followed from the action.
+pub fn news(latest: News) -> Text? {
+  var sentences = latest.departed.map(departure)
+  if latest.arrivals > 0 {
+    sentences.push("{latest.arrivals.with_noun("card has", "cards have")} come in.")
   }
 
-  sentences
-}
-
-// What followed from an action, or none if it was only a transfer.
-pub fn news(scenes: [Scene]) -> Text? {
-  var sentences = departures(scenes)
-  arrivals = scenes.count(scene => scene.motion is :arrival(_))
-  if arrivals > 0 {
-    sentences.push("{arrivals.with_noun("card has", "cards have")} come in.")
+  if latest.call is some(call) {
+    sentences.push(called(call))
+    sentences.extend(call.departed.map(departure))
   }
 
   if sentences.is_empty() { none } else { sentences.join(" ") }
-}
-
-pub fn called(bonus: Int) -> Text { "The arrivals were called, for {bonus} points." }
-
-// What followed from a move, and then from its automatic call.
-pub fn news_with_call(of_move: [Scene], bonus: Int, of_call: [Scene]) -> Text {
-  (departures(of_move) + [called(bonus)] + departures(of_call)).join(" ")
 }
