@@ -1,5 +1,6 @@
 import icons { Icon }
 import site
+import ./auto_call_switch
 import ./board { Board }
 import ./ending { EndingNotice }
 import ./guidance { Guidance }
@@ -51,7 +52,7 @@ view Page() {
           <input
             type="checkbox"
             role="switch"
-            checked={session.is_auto_call_on}
+            checked={auto_call_switch.is_on}
             on.change={session.toggle_auto_call()}
           />
           "Auto-call"

@@ -8,6 +8,7 @@ import ./scenery { Grounds, Turntable }
 import ./screen
 import ./session
 import ./stall { Stall }
+import ./suggestion
 import ./traffic { Traffic }
 import ./yard { track_count }
 
@@ -34,9 +35,9 @@ pub view Board(shown: Game) {
     >
       <Grounds/>
       <Turntable heading={playback.bridge}/>
-      <ArrivalLine batch={@waiting} is_suggested={session.suggested == :call_early}/>
+      <ArrivalLine batch={@waiting} is_suggested={suggestion.step == :call_early}/>
       // This goes under the cards, so that it never hides one.
-      if session.suggested is some(:transfer(move)) {
+      if suggestion.step is some(:transfer(move)) {
         <Route
           move={move}
           shed={shown.yard}

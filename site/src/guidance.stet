@@ -1,4 +1,5 @@
 // The lines under the board, which warn of a jam and say what to do next.
+import ./hinting
 import ./inquiry
 import ./lesson
 import ./remarks
@@ -26,7 +27,7 @@ pub view Guidance() {
 
 // An answer's buttons are never offered without its words.
 live said = if remarks.complaint is none
-    and session.shown_hint is none
+    and hinting.shown is none
     and session.shown.ending() is none {
   inquiry.answer
 } else {
@@ -64,7 +65,7 @@ fn next_step() -> Text? {
   if remarks.complaint is some(complaint) { return complaint }
   if remarks.is_save_lost { return words.unreadable_save }
   if session.shown.ending() is some(ending) { return after_any_call(words.ending_title(ending)) }
-  if session.shown_hint is some(hint) { return words.hint_steps(hint) }
+  if hinting.shown is some(hint) { return words.hint_steps(hint) }
   if inquiry.shown_way is some(shown) {
     return after_any_call(try words.way_ahead(shown, inquiry.answer is not none))
   }

@@ -1,9 +1,11 @@
 // The figures beside the board: the clock, the trains and the score.
 import icons { Icon }
 import ./game { Game }
+import ./hinting
 import ./inquiry
 import ./roster { Service, roster }
 import ./session
+import ./suggestion
 
 pub view Timetable(shown: Game) {
   live is_closing = shown.expected.is_empty()
@@ -35,7 +37,7 @@ pub view CallButton() {
 
   <button
     class="call"
-    class.lit={session.suggested == :call_early}
+    class.lit={suggestion.step == :call_early}
     aria-label="Call early"
     disabled={not @can_call}
     on.click={if event.click_count < 2 { session.call_early() }}
@@ -49,14 +51,14 @@ pub view CallButton() {
 pub view HintButton() {
   <button
     class="hint"
-    class.lit={session.hint is not none}
+    class.lit={hinting.available is not none}
     aria-label="Hint"
-    aria-pressed={session.shown_hint is not none}
-    disabled={session.hint is none}
+    aria-pressed={hinting.shown is not none}
+    disabled={hinting.available is none}
     on.click={session.toggle_hint()}
   >
     <Icon name={icons.lightbulb}/>
-    if session.hint is some(hint) {
+    if hinting.available is some(hint) {
       "Hint: {hint.moves.size.with_noun("move", "moves")}"
     } else {
       "No hint"

@@ -1,13 +1,14 @@
 // The game that's being played, and the cards that the player has in hand.
 import storage
+import ./auto_call_switch
 import ./game { Action }
+import ./hinting
 import ./inquiry
 import ./outcome { outcome_of }
 import ./playback
 import ./playthrough { Playthrough, Setup }
 import ./remarks
 import ./saves
-import ./search
 import ./words
 import ./yard { Move, Track, table_capacity }
 
@@ -21,9 +22,6 @@ live saved = storage.slot(
   from_text: saves.read_game,
   on.outside_change: follow_other_tab(),
 )
-
-live auto_call_switch = storage.slot("turntable.auto_call", false)
-pub live is_auto_call_on = @auto_call_switch.value
 
 // A lesson is played on the side, so that the saved game is still there after it.
 var practice: Playthrough? = none
@@ -42,19 +40,6 @@ pub var held: Run? = none
 
 // The track that the pointer or the focus is on.
 pub var aim: Track? = none
-
-// This follows from the game, so it can never be left over from an earlier position.
-pub live hint = search.find_hint(@current)
-
-var is_hint_wanted = false
-pub live shown_hint = if @is_hint_wanted { @hint } else { none }
-
-// The step that the board points out, once everything has come to rest.
-pub live suggested = if playback.scene is none { next_suggestion() } else { none }
-
-fn next_suggestion() -> Action? {
-  if @shown_hint is some(followed) { :transfer(followed.moves[0]) } else { inquiry.next_step }
-}
 
 // The move that letting go now would try.
 pub live aimed_move = move_to(@aim)
@@ -141,24 +126,21 @@ pub fn call_early() {
 
 pub fn toggle_auto_call() {
   remarks.dismiss_lost_save()
-  @auto_call_switch.set(not @is_auto_call_on)
+  auto_call_switch.toggle()
 }
 
 // The action has to be one that the rules allow.
 pub fn perform(action: Action) {
-  // A tab can miss the news that another has turned the switch.
-  @auto_call_switch.read_again()
+  auto_call_switch.read_again()
   way = inquiry.shown_way?.steps else []
-  outcome = outcome_of(@current, action, @is_auto_call_on, way) catch _ {
+  outcome = outcome_of(@current, action, auto_call_switch.is_on, way) catch _ {
     panic("the action was checked already")
   }
 
   let_go()
 
   // A hint stays up for as long as the player follows it.
-  @is_hint_wanted = @shown_hint is some(followed)
-    and followed.moves.size > 1
-    and action == :transfer(followed.moves[0])
+  if not hinting.goes_on_after(action) { hinting.hide() }
 
   // A move and its automatic call are saved together, so no other tab can come between them.
   latest = Playthrough { ..@story, actions: @story.actions + outcome.steps }
@@ -238,7 +220,7 @@ fn clear_board() {
   playback.skip()
   let_go()
   remarks.forget_news()
-  @is_hint_wanted = false
+  hinting.hide()
 }
 
 // Takes in any save that this tab has missed.
@@ -248,12 +230,13 @@ pub fn read_again() { @saved.read_again() }
 pub fn hush() {
   remarks.dismiss_complaint()
   remarks.stop_pressing_call()
-  @is_hint_wanted = false
+  hinting.hide()
 }
 
 pub fn toggle_hint() {
   playback.skip()
   let_go()
-  @is_hint_wanted = @shown_hint is none and @hint is not none
-  if @is_hint_wanted { inquiry.hide() }
+  if hinting.shown is not none or hinting.available is none { return hinting.hide() }
+  hinting.show()
+  inquiry.hide()
 }

@@ -6,12 +6,13 @@ import ./hand
 import ./plan { Spot, bearing_of, berth, pit_radius, track_spread, wall_radius }
 import ./screen { Level }
 import ./session
+import ./suggestion
 import ./words
 import ./yard { Track, table_capacity, track_capacity }
 
 pub view Stall(track: Track, cards: [Card], booked: Card?) {
   live held_count = if session.held is some(run) and run.track == track { run.count } else { 0 }
-  live suggested_count = if session.suggested is some(:transfer(move)) and move.from == track {
+  live suggested_count = if suggestion.step is some(:transfer(move)) and move.from == track {
     move.count
   } else {
     0
