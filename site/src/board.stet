@@ -1,7 +1,7 @@
 // The roundhouse, with the cards on its tracks.
 import ./arrivals { ArrivalLine }
 import ./game { Game }
-import ./hand { Dragged }
+import ./gesture { Dragged }
 import ./playback
 import ./route { Route }
 import ./scenery { Grounds, Turntable }
@@ -22,16 +22,16 @@ pub view Board(shown: Game) {
     viewBox={screen.view_box}
     role="group"
     aria-label="The roundhouse"
-    on.pointerdown={hand.begin_gesture(none, event)}
-    on.pointerup={hand.end_tap()}
-    on.pointercancel={hand.give_up_tap()}
-    on.touchmove={if hand.is_pressed { event.prevent_default() }}
+    on.pointerdown={gesture.begin_gesture(none, event)}
+    on.pointerup={gesture.end_tap()}
+    on.pointercancel={gesture.give_up_tap()}
+    on.touchmove={if gesture.is_pressed { event.prevent_default() }}
   >
     <g
       transform="rotate({screen.tilt})"
       role="presentation"
-      on.pointermove={hand.slide(event.client_x, event.client_y)}
-      on.click={if hand.is_real_click() { session.let_go() }}
+      on.pointermove={gesture.slide(event.client_x, event.client_y)}
+      on.click={if gesture.is_real_click() { session.let_go() }}
     >
       <Grounds/>
       <Turntable heading={playback.bridge}/>

@@ -1,6 +1,6 @@
 // The keyboard's shortcuts.
 import widgets/shortcuts { Command }
-import ./hand
+import ./gesture
 import ./inquiry
 import ./session
 import ./yard { Track, track_count }
@@ -35,7 +35,7 @@ pub fn press(key: KeyEvent) {
   if key.repeat { return }
   match shortcut {
     :track(track) => session.choose_track(track)
-    :put_down => hand.cancel()
+    :put_down => gesture.cancel()
     :call_early => session.call_early()
     :auto_call => session.toggle_auto_call()
     :hint => session.toggle_hint()

@@ -17,7 +17,11 @@ pub data AutomaticCall { bonus: Int, departed: List<Train> }
 pub fn outcome_of(start: Game, action: Action, is_auto_call_on: Bool, way: [Action]) -> Outcome {
   steps = auto_call.steps_for(start, action, is_auto_call_on, way)
   scenes = motion.scenes_of(start, action)
-  news = News { departed: trains_in(scenes), arrivals: scenes.count(it => it.motion is :arrival(_)) }
+  news = News {
+    departed: trains_in(scenes),
+    arrivals: scenes.count(it => it.motion is :arrival(_)),
+  }
+
   [_, called] = steps else return Outcome { steps, scenes, news }
 
   var moved = copy start

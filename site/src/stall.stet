@@ -2,7 +2,7 @@
 import ./arrivals { Booked }
 import ./card { Card, end_for_end }
 import ./card_art { CardArt }
-import ./hand
+import ./gesture
 import ./plan { Spot, bearing_of, berth, pit_radius, track_spread, wall_radius }
 import ./screen { Level }
 import ./session
@@ -31,11 +31,11 @@ pub view Stall(track: Track, cards: [Card], booked: Card?) {
     aria-label={words.track_contents(track, cards)}
     on.click={
       event.stop_propagation()
-      if hand.is_real_click() { session.choose_track(track) }
+      if gesture.is_real_click() { session.choose_track(track) }
     }
     on.keydown.enter.prevent={session.choose_track(track)}
     on.keydown.space.prevent={session.choose_track(track)}
-    on.pointerdown={hand.begin_gesture(track, event)}
+    on.pointerdown={gesture.begin_gesture(track, event)}
     on.pointerenter={session.aim_at(track)}
     on.pointerleave={session.aim_at(none)}
     on.focus={session.aim_at(track)}
@@ -52,10 +52,10 @@ pub view Stall(track: Track, cards: [Card], booked: Card?) {
         class.in-reach={count <= table_capacity and (session.held is none or @held_count > 0)}
         class.suggested={count <= @suggested_count}
         class.held={count <= @held_count}
-        on.pointerdown={hand.press(track, place, event)}
+        on.pointerdown={gesture.press(track, place, event)}
         on.click={
           event.stop_propagation()
-          if hand.is_real_click() { session.choose_card(track, place) }
+          if gesture.is_real_click() { session.choose_card(track, place) }
         }
       />
     }
