@@ -2,6 +2,7 @@
 import ./arrivals { ArrivalLine }
 import ./game { Game }
 import ./gesture { Dragged }
+import ./hand
 import ./playback
 import ./route { Route }
 import ./scenery { Grounds, Turntable }
@@ -31,7 +32,7 @@ pub view Board(shown: Game) {
       transform="rotate({screen.tilt})"
       role="presentation"
       on.pointermove={gesture.slide(event.client_x, event.client_y)}
-      on.click={if gesture.is_real_click() { session.let_go() }}
+      on.click={if gesture.is_real_click() { hand.put_down() }}
     >
       <Grounds/>
       <Turntable heading={playback.bridge}/>

@@ -3,6 +3,7 @@ import browser
 import page
 import extra/sortable/dragging
 import ./card_art { CardArt }
+import ./hand
 import ./plan { Point, Spot, card_pitch }
 import ./screen
 import ./session
@@ -36,7 +37,7 @@ pub fn begin_gesture(track: Track?, event: PointerEvent) {
   event.stop_propagation()
   @is_click_spent = false
   is_second = browser.event_of(event.handle)?.as<browser.PointerEvent>()?.is_primary == false
-  is_target = session.held is some(run) and run.track != track
+  is_target = hand.held is some(run) and run.track != track
   @tapped = if is_target and event.button == 0 and not is_second { track } else { none }
 }
 
@@ -70,11 +71,16 @@ fn lift(track: Track, place: Int) {
 fn follow() {
   slide(@drag.pointer.x, @drag.pointer.y)
   if @tapped is not none { return }
-  if @to_lift.take() is some((track, place)) { session.lift(track, place) }
+  if @to_lift.take() is some((track, place)) {
+    // A drag starts afresh, whatever was held before it.
+    hand.put_down()
+    hand.toggle_card(track, place)
+  }
+
   point = on_board(@drag.pointer.x, @drag.pointer.y) else return
   @pointer = point
   @is_click_spent = true
-  session.aim_at(plan.track_at(point))
+  hand.aim_at(plan.track_at(point))
 }
 
 fn drop() {
@@ -88,14 +94,14 @@ fn drop() {
 pub fn cancel() {
   @drag.stop()
   give_up_tap()
-  session.let_go()
+  hand.put_down()
   @pointer = none
 }
 
 // The run that's being dragged, in small, beside the pointer.
 pub view Dragged() {
   point = @pointer else return
-  run = session.held else return
+  run = hand.held else return
   cards = session.current.yard.tracks[run.track]
 
   <g class="dragged" pointer-events="none" transform="translate({point.x} {point.y}) scale(0.7)">

@@ -1,4 +1,5 @@
 // The lines under the board, which warn of a jam and say what to do next.
+import ./hand
 import ./hinting
 import ./inquiry
 import ./lesson
@@ -72,7 +73,7 @@ fn next_step() -> Text? {
 
   if inquiry.answer is some(answer) { return words.answer(answer) }
   if session.story.setup is :lesson(taught) { return lesson.brief(taught) }
-  if session.held is some(run) {
+  if hand.held is some(run) {
     return "{run.count.with_noun("card", "cards")} from {words.track_name(run.track)}. Now choose another track."
   }
 

@@ -1,6 +1,7 @@
 // The question "Can I win?", and what has come of it.
 import storage
 import ./game { Game }
+import ./hand
 import ./hindsight { Hindsight }
 import ./planner
 import ./playback
@@ -135,7 +136,7 @@ pub fn show() {
   if not saves.mark_shown(shift, number) { return give(:cannot_show) }
   keep(found)
   playback.skip()
-  session.let_go()
+  hand.put_down()
   @answer = none
   @watched = @kept.value
 }

@@ -1,7 +1,8 @@
-// The game that's being played, and the cards that the player has in hand.
+// The game that's being played.
 import storage
 import ./auto_call_switch
 import ./game { Action }
+import ./hand
 import ./hinting
 import ./inquiry
 import ./outcome { outcome_of }
@@ -10,10 +11,7 @@ import ./playthrough { Playthrough, Setup }
 import ./remarks
 import ./saves
 import ./words
-import ./yard { Move, Track, table_capacity }
-
-// The `count` cards of a track that are nearest the turntable.
-pub data Run { track: Track, count: Int }
+import ./yard { Move, Track }
 
 // Every tab shows the same game.
 live saved = storage.slot(
@@ -36,76 +34,16 @@ pub live is_under_way = not @story.actions.is_empty() and @current.ending() is n
 // The game as it's drawn, which is behind `current` while scenes are playing.
 pub live shown = playback.scene?.before else @current
 
-pub var held: Run? = none
-
-// The track that the pointer or the focus is on.
-pub var aim: Track? = none
-
-// The move that letting go now would try.
-pub live aimed_move = move_to(@aim)
-
-fn move_to(track: Track?) -> Move? {
-  run = try @held
-  to = try track
-  if to == run.track { none } else { Move { from: run.track, to, count: run.count } }
-}
-
-pub fn aim_at(track: Track?) { @aim = track }
-
-// Whatever the player does to the game begins with this.
-pub fn let_go() {
-  @held = none
-  remarks.dismiss_complaint()
-}
-
-fn pick_up(run: Run) {
-  playback.skip()
-  let_go()
-  if @current.ending() is not none { return }
-  if run.count > table_capacity {
-    remarks.complain(words.refusal(:table_too_short))
-  } else if run.count > @current.yard.tracks[run.track].size {
-    remarks.complain(words.refusal(:too_few_cards))
-  } else {
-    @held = run
-  }
-}
-
-// Choosing a card picks it up with all those in its way, or puts them down again.
 pub fn choose_card(track: Track, place: Int) {
-  if move_to(track) is some(move) { return transfer(move) }
-  run = run_from(track, place) else return playback.skip()
-  if @held == run { let_go() } else { pick_up(run) }
+  if hand.move_to(track) is some(move) { transfer(move) } else { hand.toggle_card(track, place) }
 }
 
-// The run that starts with a card that's drawn, unless the scenes still to play will take it away.
-fn run_from(track: Track, place: Int) -> Run? {
-  cards = @current.yard.tracks[track]
-  if try cards.get(place) != try @shown.yard.tracks[track].get(place) { return none }
-  Run { track, count: cards.size - place }
-}
-
-// Choosing a track again and again picks up one card more each time, and then puts them all down.
 pub fn choose_track(track: Track) {
-  if move_to(track) is some(move) { return transfer(move) }
-  run = @held else return pick_up(Run { track, count: 1 })
-  if run.count < min(table_capacity, @current.yard.tracks[track].size) {
-    pick_up(Run { track, count: run.count + 1 })
-  } else {
-    let_go()
-  }
+  if hand.move_to(track) is some(move) { transfer(move) } else { hand.take_another(track) }
 }
 
-// A drag starts afresh, whatever was held before it.
-pub fn lift(track: Track, place: Int) {
-  let_go()
-  choose_card(track, place)
-}
-
-// A run that's dropped on its own track stays in hand, since that's often a click that slipped.
 pub fn drop() {
-  if @aimed_move is some(move) { return transfer(move) }
-  if @aim is none { @held = none }
+  if hand.aimed_move is some(move) { transfer(move) } else { hand.drop_unless_aimed() }
 }
 
 fn transfer(move: Move) {
@@ -137,7 +75,7 @@ pub fn perform(action: Action) {
     panic("the action was checked already")
   }
 
-  let_go()
+  hand.put_down()
 
   // A hint stays up for as long as the player follows it.
   if not hinting.goes_on_after(action) { hinting.hide() }
@@ -218,7 +156,7 @@ fn follow_other_tab() {
 // Drops whatever was only about the position that's being left.
 fn clear_board() {
   playback.skip()
-  let_go()
+  hand.put_down()
   remarks.forget_news()
   hinting.hide()
 }
@@ -235,7 +173,7 @@ pub fn hush() {
 
 pub fn toggle_hint() {
   playback.skip()
-  let_go()
+  hand.put_down()
   if hinting.shown is not none or hinting.available is none { return hinting.hide() }
   hinting.show()
   inquiry.hide()

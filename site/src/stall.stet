@@ -3,6 +3,7 @@ import ./arrivals { Booked }
 import ./card { Card, end_for_end }
 import ./card_art { CardArt }
 import ./gesture
+import ./hand
 import ./plan { Spot, bearing_of, berth, pit_radius, track_spread, wall_radius }
 import ./screen { Level }
 import ./session
@@ -11,7 +12,7 @@ import ./words
 import ./yard { Track, table_capacity, track_capacity }
 
 pub view Stall(track: Track, cards: [Card], booked: Card?) {
-  live held_count = if session.held is some(run) and run.track == track { run.count } else { 0 }
+  live held_count = if hand.held is some(run) and run.track == track { run.count } else { 0 }
   live suggested_count = if suggestion.step is some(:transfer(move)) and move.from == track {
     move.count
   } else {
@@ -19,7 +20,7 @@ pub view Stall(track: Track, cards: [Card], booked: Card?) {
   }
 
   live lacks_room =
-    session.held is some(run) and run.track != track and cards.size + run.count > track_capacity
+    hand.held is some(run) and run.track != track and cards.size + run.count > track_capacity
   live landing = landing_on(track)
 
   <g
@@ -36,10 +37,10 @@ pub view Stall(track: Track, cards: [Card], booked: Card?) {
     on.keydown.enter.prevent={session.choose_track(track)}
     on.keydown.space.prevent={session.choose_track(track)}
     on.pointerdown={gesture.begin_gesture(track, event)}
-    on.pointerenter={session.aim_at(track)}
-    on.pointerleave={session.aim_at(none)}
-    on.focus={session.aim_at(track)}
-    on.blur={if session.aim == track { session.aim_at(none) }}
+    on.pointerenter={hand.aim_at(track)}
+    on.pointerleave={hand.aim_at(none)}
+    on.focus={hand.aim_at(track)}
+    on.blur={if hand.aim == track { hand.aim_at(none) }}
   >
     <Bay track={track} taken={cards.size}/>
     for place, standing in cards key place {
@@ -49,7 +50,7 @@ pub view Stall(track: Track, cards: [Card], booked: Card?) {
         spot={berth(track, place)}
         class="standing"
         data-place={place + 1}
-        class.in-reach={count <= table_capacity and (session.held is none or @held_count > 0)}
+        class.in-reach={count <= table_capacity and (hand.held is none or @held_count > 0)}
         class.suggested={count <= @suggested_count}
         class.held={count <= @held_count}
         on.pointerdown={gesture.press(track, place, event)}
@@ -70,7 +71,7 @@ pub view Stall(track: Track, cards: [Card], booked: Card?) {
 
 // The held cards as they would land, if they're aimed at this track and it has room.
 fn landing_on(track: Track) -> List<Card> {
-  move = session.aimed_move else return []
+  move = hand.aimed_move else return []
   if move.to != track or session.current.yard.refusal(move) is not none { return [] }
   source = session.current.yard.tracks[move.from]
   end_for_end(source[source.size - move.count..])
