@@ -2,6 +2,7 @@ import icons { Icon }
 import site
 import ./auto_call_switch
 import ./board { Board }
+import ./controls
 import ./ending { EndingNotice }
 import ./guidance { Guidance }
 import ./help { Help }
@@ -39,7 +40,7 @@ view Page() {
       <div class="tools">
         <CallButton/>
         <HintButton/>
-        <button disabled={session.story.actions.is_empty()} on.click={session.undo()}>
+        <button disabled={session.story.actions.is_empty()} on.click={controls.undo()}>
           <Icon name={icons.undo_2}/>
           "Undo"
         </button>
@@ -53,12 +54,12 @@ view Page() {
             type="checkbox"
             role="switch"
             checked={auto_call_switch.is_on}
-            on.change={session.toggle_auto_call()}
+            on.change={controls.toggle_auto_call()}
           />
           "Auto-call"
         </label>
         if session.story.setup is :lesson(_) {
-          <button on.click={session.leave_lesson()}>"Leave the lesson"</button>
+          <button on.click={controls.leave_lesson()}>"Leave the lesson"</button>
         } else {
           <button on.click={@sheet = :new_game}>
             <Icon name={icons.shuffle}/>"New game"

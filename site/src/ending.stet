@@ -1,4 +1,5 @@
 // The notice that comes up over the board when a game has ended.
+import ./controls
 import ./game { Ending, Game }
 import ./inquiry
 import ./new_game { any_number }
@@ -62,19 +63,19 @@ pub view EndingNotice(ended: Game, ending: Ending) {
 
 view Choices(pause: settling, is_lost: Bool) {
   if inquiry.answer is some(:earlier(_, _, ran_out_of_time)) {
-    <Choice pause={pause} class="primary" on.choose={inquiry.accept()}>"Go back"</Choice>
+    <Choice pause={pause} class="primary" on.choose={controls.accept_offer()}>"Go back"</Choice>
     <Choice pause={pause} on.choose={inquiry.decline()}>"Stay here"</Choice>
     if ran_out_of_time {
       <Choice pause={pause} on.choose={inquiry.look_back()}>"Look back"</Choice>
     }
   } else {
     if is_lost {
-      <Choice pause={pause} on.choose={session.undo()}>"Take that back"</Choice>
+      <Choice pause={pause} on.choose={controls.undo()}>"Take that back"</Choice>
     }
     if is_lost and session.story.setup is :shift(..) {
       <Choice pause={pause} on.choose={inquiry.look_back()}>"Look back"</Choice>
     }
-    <Choice pause={pause} on.choose={session.start_again()}>"Play it again"</Choice>
+    <Choice pause={pause} on.choose={controls.start_again()}>"Play it again"</Choice>
     <Onward pause={pause}/>
   }
 }
@@ -84,16 +85,16 @@ view Onward(pause: settling) {
     :shift(shift, _) => <Choice
       pause={pause}
       class="primary"
-      on.choose={session.start(:shift(shift, any_number()))}
+      on.choose={controls.start(:shift(shift, any_number()))}
     >
       "Another deal"
     </Choice>
     :lesson(taught) => if taught.next() is some(next) {
-      <Choice pause={pause} class="primary" on.choose={session.start(:lesson(next))}>
+      <Choice pause={pause} class="primary" on.choose={controls.start(:lesson(next))}>
         "Next lesson"
       </Choice>
     } else {
-      <Choice pause={pause} class="primary" on.choose={session.leave_lesson()}>
+      <Choice pause={pause} class="primary" on.choose={controls.leave_lesson()}>
         "Play a real game"
       </Choice>
     }

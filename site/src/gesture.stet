@@ -3,6 +3,7 @@ import browser
 import page
 import extra/sortable/dragging
 import ./card_art { CardArt }
+import ./controls
 import ./hand
 import ./plan { Point, Spot, card_pitch }
 import ./screen
@@ -58,7 +59,7 @@ pub fn end_tap() {
   track = @tapped.take() else return
   @drag.stop()
   @is_click_spent = true
-  session.choose_track(track)
+  controls.choose_track(track)
 }
 
 fn on_board(x: F64, y: F64) -> Point? { screen.on_plan(x, y, try page.rect("#board")) }
@@ -86,7 +87,7 @@ fn follow() {
 fn drop() {
   follow()
   if @tapped is not none { return end_tap() }
-  session.drop()
+  controls.drop()
   @pointer = none
 }
 

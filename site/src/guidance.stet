@@ -1,4 +1,5 @@
 // The lines under the board, which warn of a jam and say what to do next.
+import ./controls
 import ./hand
 import ./hinting
 import ./inquiry
@@ -38,7 +39,7 @@ live said = if remarks.complaint is none
 // A button can come up under the pointer in the middle of a double click, which mustn't press it.
 view Choices() {
   if inquiry.next_step is not none {
-    <button class="primary small" on.click={inquiry.take_step()}>"Next step"</button>
+    <button class="primary small" on.click={controls.take_way_step()}>"Next step"</button>
     <button class="small" on.click={inquiry.hide()}>"Hide"</button>
   } else if @said is some(:yes(_)) {
     <button class="primary small" on.click={if event.click_count < 2 { inquiry.show() }}>
@@ -47,7 +48,7 @@ view Choices() {
   } else if @said is some(:no_way | :out_of_time) {
     <button class="primary small" on.click={inquiry.look_back()}>"Look back"</button>
   } else if @said is some(:earlier(_, _, ran_out_of_time)) {
-    <button class="primary small" on.click={if event.click_count < 2 { inquiry.accept() }}>
+    <button class="primary small" on.click={if event.click_count < 2 { controls.accept_offer() }}>
       "Go back"
     </button>
     <button class="small" on.click={if event.click_count < 2 { inquiry.decline() }}>
@@ -57,7 +58,7 @@ view Choices() {
       <button class="small" on.click={inquiry.look_back()}>"Look back"</button>
     }
   } else if session.is_newcomer and @said is none {
-    <button class="primary small" on.click={session.start(:lesson(:turning))}>"Teach me"</button>
+    <button class="primary small" on.click={controls.start(:lesson(:turning))}>"Teach me"</button>
   }
 }
 

@@ -3,6 +3,7 @@ import widgets/dialog
 import widgets/shortcuts
 import ./card { Card, end_for_end }
 import ./card_art { CardArt }
+import ./controls
 import ./game { points_per_early_turn, points_per_spare_turn }
 import ./keys
 import ./notation { cards_of }
@@ -66,7 +67,7 @@ pub view Help(on.close) {
     <footer>
       <button
         on.click={
-          session.start(:lesson(:turning))
+          controls.start(:lesson(:turning))
           on.close()
         }
       >

@@ -3,9 +3,11 @@ import storage
 import ./game { Game }
 import ./hand
 import ./hindsight { Hindsight }
+import ./hinting
 import ./planner
 import ./playback
 import ./playthrough { Playthrough }
+import ./remarks
 import ./saves
 import ./searcher { Searcher }
 import ./session
@@ -34,7 +36,7 @@ pub live can_ask = session.story.setup is :shift(..) and session.current.ending(
 pub fn ask() {
   if not @can_ask or @answer == :looking { return }
   look_back.stop()
-  session.hush()
+  make_room_for_answer()
   @kept.read_again()
   if @kept.value?.rest(session.story) is some(rest) { give(:yes(rest)) } else { look_ahead() }
 }
@@ -54,7 +56,7 @@ pub action look_back() {
   restart if running
 
   is_stuck = @answer == :no_way or session.current.ending() is not none
-  session.hush()
+  make_room_for_answer()
   @answer = :looking_back
   found = await find_earlier_way(session.story, is_stuck) catch CannotLook(_) { :cannot_look }
   give(found)
@@ -89,11 +91,6 @@ fn find_earlier_way(take story: Playthrough, is_stuck: Bool) -> Answer {
   if steps_back == 0 { :yes(winning) } else { :earlier(steps_back, winning, ran_out_of_time) }
 }
 
-pub fn accept() {
-  some(:earlier(steps_back, found, _)) = copy @answer else return
-  if session.go_back(steps_back) { give(:yes(found)) }
-}
-
 pub fn decline() { @answer = none }
 
 // The browser couldn't load the search.
@@ -111,13 +108,20 @@ fn find_way(take start: Game) -> Way? {
   }
 }
 
-fn give(latest: Answer) {
-  @answer = latest
-  session.hush()
-
-  // If this tab has missed a move in another, the answer lapses before it's drawn.
+pub fn give(latest: Answer) {
+  // If this tab has missed a move in another, the answer is about a game that's gone.
   session.read_again()
-  if @answer is some(:yes(found)) { keep(found) }
+  if session.was_replaced { return }
+  make_room_for_answer()
+  @answer = latest
+  if latest is :yes(found) { keep(found) }
+}
+
+// Puts away what would be said ahead of an answer, or in front of a way's steps.
+fn make_room_for_answer() {
+  remarks.dismiss_complaint()
+  remarks.stop_pressing_call()
+  hinting.hide()
 }
 
 // The rest of the way that's kept already is still that way, with the same beginning.
@@ -129,6 +133,7 @@ fn keep(found: Way) {
 
 pub fn show() {
   session.read_again()
+  if session.was_replaced { return }
   some(:yes(found)) = copy @answer else return
   :shift(shift, number) = session.story.setup else return
 
@@ -141,10 +146,6 @@ pub fn show() {
   @watched = @kept.value
 }
 
-pub fn take_step() {
-  if @next_step is some(step) { session.perform(step) }
-}
-
 pub fn hide() {
   if @watched.take() is not none { @answer = none }
 }
@@ -153,8 +154,8 @@ fn hide_if_left() {
   if @shown_way is none or @watched != @kept.value { hide() }
 }
 
-// This is called whenever the game has changed, in any tab.
-pub fn follow_game() {
+// Drops any search or answer, for a game that has changed.
+pub fn lapse() {
   look_ahead.stop()
   look_back.stop()
   @answer = none

@@ -1,5 +1,6 @@
 // The keyboard's shortcuts.
 import widgets/shortcuts { Command }
+import ./controls
 import ./gesture
 import ./inquiry
 import ./session
@@ -34,13 +35,13 @@ pub fn press(key: KeyEvent) {
   // A key that's held too long shouldn't spend turns, or undo steps that nothing can bring back.
   if key.repeat { return }
   match shortcut {
-    :track(track) => session.choose_track(track)
+    :track(track) => controls.choose_track(track)
     :put_down => gesture.cancel()
-    :call_early => session.call_early()
-    :auto_call => session.toggle_auto_call()
-    :hint => session.toggle_hint()
+    :call_early => controls.call_early()
+    :auto_call => controls.toggle_auto_call()
+    :hint => controls.toggle_hint()
     :ask => inquiry.ask()
-    :next_step => inquiry.take_step()
-    :undo => session.undo()
+    :next_step => controls.take_way_step()
+    :undo => controls.undo()
   }
 }

@@ -1,6 +1,7 @@
 // The dialog in which to choose a shift and a deal.
 import locale
 import widgets/dialog
+import ./controls
 import ./deal { DealNumber, Shift, last_number }
 import ./saves
 import ./session
@@ -12,7 +13,7 @@ pub view NewGame(on.close) {
   var number: DealNumber? = any_number()
 
   fn start() {
-    session.start(:shift(@shift, @number else return))
+    controls.start(:shift(@shift, @number else return))
     on.close()
   }
 
@@ -52,7 +53,7 @@ pub view NewGame(on.close) {
           <button
             type="button"
             on.click={
-              session.start_again()
+              controls.start_again()
               on.close()
             }
           >

@@ -1,5 +1,6 @@
 // The figures beside the board: the clock, the trains and the score.
 import icons { Icon }
+import ./controls
 import ./game { Game }
 import ./hinting
 import ./inquiry
@@ -40,7 +41,7 @@ pub view CallButton() {
     class.lit={suggestion.step == :call_early}
     aria-label="Call early"
     disabled={not @can_call}
-    on.click={if event.click_count < 2 { session.call_early() }}
+    on.click={if event.click_count < 2 { controls.call_early() }}
   >
     <Icon name={icons.bell_ring}/>
     "Call early"
@@ -55,7 +56,7 @@ pub view HintButton() {
     aria-label="Hint"
     aria-pressed={hinting.shown is not none}
     disabled={hinting.available is none}
-    on.click={session.toggle_hint()}
+    on.click={controls.toggle_hint()}
   >
     <Icon name={icons.lightbulb}/>
     if hinting.available is some(hint) {

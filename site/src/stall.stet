@@ -2,6 +2,7 @@
 import ./arrivals { Booked }
 import ./card { Card, end_for_end }
 import ./card_art { CardArt }
+import ./controls
 import ./gesture
 import ./hand
 import ./plan { Spot, bearing_of, berth, pit_radius, track_spread, wall_radius }
@@ -32,10 +33,10 @@ pub view Stall(track: Track, cards: [Card], booked: Card?) {
     aria-label={words.track_contents(track, cards)}
     on.click={
       event.stop_propagation()
-      if gesture.is_real_click() { session.choose_track(track) }
+      if gesture.is_real_click() { controls.choose_track(track) }
     }
-    on.keydown.enter.prevent={session.choose_track(track)}
-    on.keydown.space.prevent={session.choose_track(track)}
+    on.keydown.enter.prevent={controls.choose_track(track)}
+    on.keydown.space.prevent={controls.choose_track(track)}
     on.pointerdown={gesture.begin_gesture(track, event)}
     on.pointerenter={hand.aim_at(track)}
     on.pointerleave={hand.aim_at(none)}
@@ -56,7 +57,7 @@ pub view Stall(track: Track, cards: [Card], booked: Card?) {
         on.pointerdown={gesture.press(track, place, event)}
         on.click={
           event.stop_propagation()
-          if gesture.is_real_click() { session.choose_card(track, place) }
+          if gesture.is_real_click() { controls.choose_card(track, place) }
         }
       />
     }
