@@ -2,7 +2,6 @@
 import ./arrivals { ArrivalLine }
 import ./game { Game }
 import ./gesture { Dragged }
-import ./hand
 import ./playback
 import ./route { Route }
 import ./scenery { Grounds, Turntable }
@@ -23,16 +22,16 @@ pub view Board(shown: Game) {
     viewBox={screen.view_box}
     role="group"
     aria-label="The roundhouse"
-    on.pointerdown={gesture.begin_gesture(none, event)}
-    on.pointerup={gesture.end_tap()}
+    on.pointerdown={gesture.begin(:floor, event)}
+    on.pointerup={gesture.release()}
     on.pointercancel={gesture.give_up_tap()}
-    on.touchmove={if gesture.is_pressed { event.prevent_default() }}
+    on.touchmove={if gesture.is_under_way { event.prevent_default() }}
   >
     <g
       transform="rotate({screen.tilt})"
       role="presentation"
       on.pointermove={gesture.slide(event.client_x, event.client_y)}
-      on.click={if gesture.is_real_click() { hand.put_down() }}
+      on.click={gesture.click(:floor, event)}
     >
       <Grounds/>
       <Turntable heading={playback.bridge}/>

@@ -31,13 +31,10 @@ pub view Stall(track: Track, cards: [Card], booked: Card?) {
     role="button"
     tabindex="0"
     aria-label={words.track_contents(track, cards)}
-    on.click={
-      event.stop_propagation()
-      if gesture.is_real_click() { controls.choose_track(track) }
-    }
+    on.click={gesture.click(:track(track), event)}
     on.keydown.enter.prevent={controls.choose_track(track)}
     on.keydown.space.prevent={controls.choose_track(track)}
-    on.pointerdown={gesture.begin_gesture(track, event)}
+    on.pointerdown={gesture.begin(:track(track), event)}
     on.pointerenter={hand.aim_at(track)}
     on.pointerleave={hand.aim_at(none)}
     on.focus={hand.aim_at(track)}
@@ -54,11 +51,8 @@ pub view Stall(track: Track, cards: [Card], booked: Card?) {
         class.in-reach={count <= table_capacity and (hand.held is none or @held_count > 0)}
         class.suggested={count <= @suggested_count}
         class.held={count <= @held_count}
-        on.pointerdown={gesture.press(track, place, event)}
-        on.click={
-          event.stop_propagation()
-          if gesture.is_real_click() { controls.choose_card(track, place) }
-        }
+        on.pointerdown={gesture.begin(:card(track, place), event)}
+        on.click={gesture.click(:card(track, place), event)}
       />
     }
     for i, landed in @landing key i {
