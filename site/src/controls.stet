@@ -1,5 +1,6 @@
 // The player's commands that change the game, or that reach several parts of the page's state. This
 // calls those parts, and none of them calls back.
+import ./answer { Reply }
 import ./auto_call_switch
 import ./game { Action }
 import ./hand
@@ -73,7 +74,16 @@ pub fn undo() {
   if session.story.actions.is_empty() { clear_board() } else { _ = go_back(1) }
 }
 
-pub fn accept_offer() {
+pub fn reply(chosen: Reply) {
+  match chosen {
+    :show_me => inquiry.show()
+    :look_back => inquiry.look_back()
+    :go_back => accept_offer()
+    :stay_here => inquiry.decline()
+  }
+}
+
+fn accept_offer() {
   some(:earlier(steps_back, found, _)) = copy inquiry.answer else return
   if go_back(steps_back) { inquiry.give(:yes(found)) }
 }

@@ -1,4 +1,5 @@
 // The notice that comes up over the board when a game has ended.
+import ./answer { Reply }
 import ./controls
 import ./game { Ending, Game }
 import ./inquiry
@@ -51,8 +52,10 @@ pub view EndingNotice(ended: Game, ending: Ending) {
       <p>{taught.moral}</p>
     } else {
       <p role="status" class.answer={inquiry.answer is not none}>
-        {inquiry.answer.map(words.answer) else words.ending_reason(ended, ending)}
-        if inquiry.answer is some(given) and words.caveat(given) is some(caveat) { " {caveat}" }
+        {
+          inquiry.answer.map(it => words.answer_lines(it).join(" "))
+            else words.ending_reason(ended, ending)
+        }
       </p>
       <Takings ended={ended}/>
       if ending == :cleared { <Record score={ended.score()}/> }
@@ -62,22 +65,25 @@ pub view EndingNotice(ended: Game, ending: Ending) {
 }
 
 view Choices(pause: settling, is_lost: Bool) {
-  if inquiry.answer is some(:earlier(_, _, ran_out_of_time)) {
-    <Choice pause={pause} class="primary" on.choose={controls.accept_offer()}>"Go back"</Choice>
-    <Choice pause={pause} on.choose={inquiry.decline()}>"Stay here"</Choice>
-    if ran_out_of_time {
-      <Choice pause={pause} on.choose={inquiry.look_back()}>"Look back"</Choice>
+  // An offer to go back takes the place of the usual buttons.
+  if inquiry.answer is some(offer) and offer is :earlier(..) {
+    for i, reply in offer.replies() key reply {
+      <ReplyChoice pause={pause} reply={reply} class.primary={i == 0}/>
     }
   } else {
     if is_lost {
       <Choice pause={pause} on.choose={controls.undo()}>"Take that back"</Choice>
     }
     if is_lost and session.story.setup is :shift(..) {
-      <Choice pause={pause} on.choose={inquiry.look_back()}>"Look back"</Choice>
+      <ReplyChoice pause={pause} reply={:look_back}/>
     }
     <Choice pause={pause} on.choose={controls.start_again()}>"Play it again"</Choice>
     <Onward pause={pause}/>
   }
+}
+
+view ReplyChoice(pause: settling, reply: Reply, ...Choice) {
+  <Choice pause={pause} on.choose={controls.reply(reply)} ...>{reply.label}</Choice>
 }
 
 view Onward(pause: settling) {

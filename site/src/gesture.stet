@@ -102,6 +102,9 @@ pub fn click(target: Target, event: PointerEvent) {
   }
 }
 
+// Whether this click follows another so closely that it's the rest of a double click.
+pub fn is_repeat(event: PointerEvent) -> Bool { event.click_count >= 2 }
+
 // Puts down whatever is held, whether it was dragged or clicked.
 pub fn cancel() {
   @drag.stop()

@@ -1,5 +1,6 @@
 // The question "Can I win?", and what has come of it.
 import storage
+import ./answer { Answer }
 import ./game { Game }
 import ./hand
 import ./hindsight { Hindsight }
@@ -12,7 +13,7 @@ import ./saves
 import ./searcher { Searcher }
 import ./session
 import ./trail { Trail }
-import ./way { Answer, Way }
+import ./way { Way }
 
 // This is always about the game as it stands.
 pub var answer: Answer? = none

@@ -2,6 +2,7 @@
 import icons { Icon }
 import ./controls
 import ./game { Game }
+import ./gesture
 import ./hinting
 import ./inquiry
 import ./roster { Service, roster }
@@ -41,7 +42,7 @@ pub view CallButton() {
     class.lit={suggestion.step == :call_early}
     aria-label="Call early"
     disabled={not @can_call}
-    on.click={if event.click_count < 2 { controls.call_early() }}
+    on.click={if not gesture.is_repeat(event) { controls.call_early() }}
   >
     <Icon name={icons.bell_ring}/>
     "Call early"

@@ -6,21 +6,6 @@ import ./rulebook { Position, replayed }
 // `score` is the final score, once the last of the steps has cleared the shed.
 pub type Way { pub readonly steps: List<Action>, pub readonly score: Int }
 
-// What the page has to say to "Can I win?" or "Look back".
-pub type Answer =
-  | looking
-  | yes(Way)
-  | no_way
-  | looking_back
-  | earlier(steps_back: Int, way: Way, ran_out_of_time: Bool)
-  | none_earlier
-  | out_of_time
-  | cannot_look
-  | cannot_show
-
-// Whether it says that a search ran out of time.
-pub fn Answer.tells_of_time(self) -> Bool { self is :out_of_time | :earlier(_, _, true) }
-
 // Whether the rules accept each of these steps in turn, and they end in a cleared shed with this
 // score.
 pub spec fn wins(start: Position, steps: [Action], score: Int) -> Bool {

@@ -1,10 +1,11 @@
 // What the page calls things.
+import ./answer { Answer }
 import ./card { Card }
 import ./game { Booking, Ending, Game, Objection }
 import ./hint { Hint }
 import ./outcome { AutomaticCall, News }
 import ./train { Train }
-import ./way { Answer, Way }
+import ./way { Way }
 import ./yard { Move, Refusal, Track, track_capacity, track_count }
 
 // People count tracks from 1.
@@ -71,7 +72,13 @@ pub fn hint_steps(shown: Hint) -> Text {
   "To send out {train_name(shown.train)}, move {shown.moves.map(it => move_name(it)).join(", then ")}."
 }
 
-pub fn answer(given: Answer) -> Text {
+// An answer's words, and then any caveat, which the page may put on a line of its own.
+pub fn answer_lines(given: Answer) -> List<Text> {
+  if given is not :earlier(_, _, true) { return [gist(given)] }
+  [gist(given), "I ran out of time. A later position may do, so try again."]
+}
+
+fn gist(given: Answer) -> Text {
   match given {
     :looking => "Looking for a way to win…"
     :yes(found) => "{yes(found)} After “Show me”, this deal never sets a best score."
@@ -85,12 +92,6 @@ pub fn answer(given: Answer) -> Text {
     :cannot_show =>
       "The browser can't save that you've been shown this deal, so I can't show the way."
   }
-}
-
-// What has to be said beside that answer.
-pub fn caveat(given: Answer) -> Text? {
-  if given is not :earlier(_, _, true) { return none }
-  "I ran out of time. A later position may do, so try again."
 }
 
 fn yes(found: Way) -> Text {
