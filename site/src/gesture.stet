@@ -17,48 +17,46 @@ import ./yard { Track }
 // What's under the pointer. A card's place is counted from its track's door.
 pub type Target = floor | track(Track) | card(Track, Int)
 
+// What the latest press would come to, if it ended now.
 type Press =
-  // There's no press, or it's one that's left to the browser's click.
-  | plain
-  // It would be a tap on this track, if it ended now.
-  | tapping(Track)
-  // So would this, though it began on a card and has gone far enough to be a drag.
-  | slipping(Track, place: Int)
-  // It's a drag and can't be a tap, so its card is picked up as soon as the drag is followed.
-  | lifting(Track, place: Int)
-  // The cards are being dragged, at this point of the ground plan.
-  | dragging(Point)
-  // A tap or a drag is over, and any click that the browser sends for it has to be ignored.
+  // It's left to the browser's click.
+  | click
+  // It began on this track, with cards from another in hand, and has stayed there.
+  | tap(Track)
+  // It's been dealt with as a tap or a drag, so a click that the browser sends for it is ignored.
   | spent
 
-var press = Press.plain
+// How far a drag has got. That's apart from the press, since a finger can tap while a mouse drags.
+type Drag =
+  | idle
+  // It began on this card, which isn't picked up for as long as the press may be a tap.
+  | waiting(Track, place: Int)
+  // The cards are at this point of the ground plan.
+  | carrying(Point)
+
+var press = Press.click
+var drag = Drag.idle
 
 // This says when a press on a card has gone far enough to be a drag, and follows it from there.
-live drag = dragging.drag<(Track, Int)>(
+live tracker = dragging.drag<(Track, Int)>(
   on.lift: start_drag(value.0, value.1),
   on.follow: follow_drag(),
   on.drop: end_drag(),
   on.cancel: cancel(),
 )
 
-live tapped: Track? = match @press {
-  :tapping(track) | :slipping(track, _) => track
-  else => none
-}
-
-pub live is_under_way = @drag.is_pressed or @tapped is not none
+pub live is_under_way = @tracker.is_pressed or @press is :tap(_)
 
 pub fn begin(target: Target, event: PointerEvent) {
   event.stop_propagation()
-  give_up_tap()
-  if @press is :spent { @press = :plain }
-  if target is :track(track) | :card(track, _) and can_tap(track, event) {
-    @press = :tapping(track)
+  @press = match target {
+    :track(track) | :card(track, _) if can_tap(track, event) => :tap(track)
+    else => :click
   }
 
   // A card is its own handle, so a finger needn't rest on it first.
   if target is :card(track, place) {
-    _ = @drag.begin((track, place), event.handle, on_handle: true)
+    _ = @tracker.begin((track, place), event.handle, on_handle: true)
   }
 }
 
@@ -69,29 +67,29 @@ fn can_tap(track: Track, event: PointerEvent) -> Bool {
 }
 
 pub fn slide(x: F64, y: F64) {
-  if @tapped is not none and plan.track_at(on_board(x, y) else return) != @tapped { give_up_tap() }
+  :tap(track) = @press else return
+  if plan.track_at(on_board(x, y) else return) != track { give_up_tap() }
 }
 
 pub fn give_up_tap() {
-  match @press {
-    :tapping(_) => @press = :plain
-    :slipping(track, place) => @press = :lifting(track, place)
-    else => {}
-  }
+  if @press is :tap(_) { @press = :click }
 }
 
-// Every tap ends here, whether the board or the drag is the first to hear that the press is over.
+// Every tap ends here, whether the board or the tracker is the first to hear that it's over.
 pub fn release() {
-  track = @tapped else return
-  @drag.stop()
+  :tap(track) = @press else return
+  @tracker.stop()
   @press = :spent
+
+  // If another pointer was carrying cards, their point is kept until the next drag or Escape.
+  if @drag is :waiting(..) { @drag = :idle }
   controls.choose_track(track)
 }
 
 pub fn click(target: Target, event: PointerEvent) {
   event.stop_propagation()
   if @press is :spent {
-    @press = :plain
+    @press = :click
     return
   }
 
@@ -107,35 +105,37 @@ pub fn is_repeat(event: PointerEvent) -> Bool { event.click_count >= 2 }
 
 // Puts down whatever is held, whether it was dragged or clicked.
 pub fn cancel() {
-  @drag.stop()
-  @press = if @press is :dragging(_) | :spent { :spent } else { :plain }
+  @tracker.stop()
+  @drag = :idle
+  give_up_tap()
   hand.put_down()
 }
 
 fn start_drag(track: Track, place: Int) {
-  @press = if @tapped == track { :slipping(track, place) } else { :lifting(track, place) }
+  @drag = :waiting(track, place)
   follow_drag()
 }
 
 fn follow_drag() {
-  slide(@drag.pointer.x, @drag.pointer.y)
-  if @tapped is not none { return }
-  point = on_board(@drag.pointer.x, @drag.pointer.y) else return
+  slide(@tracker.pointer.x, @tracker.pointer.y)
+  if @press is :tap(_) { return }
+  point = on_board(@tracker.pointer.x, @tracker.pointer.y) else return
 
   // A drag starts afresh, whatever was held before it.
-  if @press is :lifting(track, place) {
+  if @drag is :waiting(track, place) {
     hand.put_down()
     hand.toggle_card(track, place)
   }
 
-  @press = :dragging(point)
+  @press = :spent
+  @drag = :carrying(point)
   hand.aim_at(plan.track_at(point))
 }
 
 fn end_drag() {
   follow_drag()
-  if @tapped is not none { return release() }
-  @press = :spent
+  if @press is :tap(_) { return release() }
+  @drag = :idle
   controls.drop()
 }
 
@@ -143,7 +143,7 @@ fn on_board(x: F64, y: F64) -> Point? { screen.on_plan(x, y, try page.rect("#boa
 
 // The run that's being dragged, in small, beside the pointer.
 pub view Dragged() {
-  :dragging(point) = @press else return
+  :carrying(point) = @drag else return
   run = hand.held else return
   cards = session.current.yard.tracks[run.track]
 

@@ -177,3 +177,13 @@ test "with a card in hand, a right click on another track plays nothing, and a l
   tab.click(track(6))
   expect on_track(tab, 1) == "<r1" and on_track(tab, 6) == "r3> <b2" and turns(tab) == "5 turns"
 }
+
+test "a finger that's put down during a mouse's drag leaves the cards in sight, and can tap" {
+  tab = open_on_phone(:branch, 1, "")
+  drag_over(tab, card(1, 2), free_place(2))
+  Pointer.finger.press(tab, middle(tab, free_place(6)))
+  expect tab.count(css(".dragged .piece")) == 1
+  Pointer.finger.lift(tab)
+  wait(2s)
+  expect on_track(tab, 6) == "r3> <b2" and turns(tab) == "5 turns"
+}
