@@ -1,10 +1,9 @@
-import json
 import test_tabs { becomes_true, css, wait }
 import ./driver {
   advice, ask, card, drawn, lines, open_game, open_played, open_rush_hour, open_with_way, play,
-  score,
+  saved_game, score, store_game, turns,
 }
-import ./stories { opening, story_of, to_a_dead_end, to_the_last_turn }
+import ./stories { opening, save_of, to_a_dead_end, to_the_last_turn }
 
 with test_tabs
 
@@ -12,12 +11,12 @@ const looking = "Looking for a way to win…"
 
 test "a yes gives the steps and the final score, and changes nothing" {
   tab = open_played(:branch, 29, to_the_last_turn)
-  saved = tab.stored(:local, "turntable.game")
+  saved = saved_game(tab)
   tab.press("w")
   expect advice(tab) == looking
   wait(5s)
   expect advice(tab).starts_with("Yes, in 1 step, with 740 points.")
-  expect tab.stored(:local, "turntable.game") == saved and tab.count(css(".route")) == 0
+  expect saved_game(tab) == saved and tab.count(css(".route")) == 0
 }
 
 test "when no way is found, the page doesn't say that there's none" {
@@ -33,14 +32,14 @@ test "a move is accepted during a search, in this tab or another, and no answer 
   mover = if each(false, true) { there } else { here }
   for key in ["1", "2"] { mover.press(key) }
   wait(6s)
-  expect here.texts(css(".turns")) == ["4 turns"]
+  expect turns(here) == "4 turns"
   expect advice(here) == "Pick a card. It moves with all those between it and the turntable."
 }
 
 test "a tab that missed another's move gives no answer for the old position" {
   tab = open_rush_hour(3)
   tab.press("w")
-  tab.store(:local, "turntable.game", json.encode(story_of(:rush, 3, "C")), is_heard: false)
+  store_game(tab, save_of(:rush, 3, "C"), is_heard: false)
   always(() => not advice(tab).contains("Yes"), () => wait(6s))
   expect score(tab) == "75" and ask(tab).starts_with("Yes")
 }

@@ -1,11 +1,11 @@
 // Auto-call, as it's played on the page.
-import json
 import test_tabs { BrowserTab, becomes_true, css, wait }
 import ./deal { DealNumber, Shift }
 import ./driver {
-  advice, ask, best_scores, lines, notice, open_game, open_played, open_with_way, play, score,
+  advice, ask, best_scores, figures, lines, notice, open_game, open_played, open_with_way, play,
+  saved_game, score, store_game,
 }
-import ./stories { story_of }
+import ./stories { save_of }
 
 with test_tabs
 
@@ -16,9 +16,6 @@ fn open_switched_on(shift: Shift, number: DealNumber, steps: Str = "") -> Browse
   tab
 }
 
-// The score, the turns that are left and the cards to come.
-fn figures(tab: BrowserTab) -> List<Text> { [score(tab)] + tab.texts(css(".timetable p")) }
-
 const after_the_move: List<Text> = ["50", "5 turns", "12 cards still to come"]
 const after_the_call: List<Text> = ["125", "6 turns", "8 cards still to come"]
 
@@ -28,7 +25,7 @@ test "a train's departure calls the arrivals, and saves just what a call by hand
   expect figures(tab) == after_the_call
   expect lines(tab)
     == ["Away goes the blue 1–2 train, for 50 points. The arrivals were called, for 75 points."]
-  expect tab.stored(:local, "turntable.game") == json.encode(story_of(:branch, 27, "382 C"))
+  expect saved_game(tab) == save_of(:branch, 27, "382 C")
 }
 
 test "the switch is off at first, and turning it on after a move calls nothing" {
@@ -107,10 +104,10 @@ test "a tab that missed a turn of the switch goes by how it stands now" {
 
 test "a tab that missed another's move neither moves nor calls" {
   tab = open_switched_on(:branch, 27)
-  newer = json.encode(story_of(:branch, 27, "382"))
-  tab.store(:local, "turntable.game", newer, is_heard: false)
+  newer = save_of(:branch, 27, "382")
+  store_game(tab, newer, is_heard: false)
   play(tab, "382")
-  expect figures(tab) == after_the_move and tab.stored(:local, "turntable.game") == newer
+  expect figures(tab) == after_the_move and saved_game(tab) == newer
   expect lines(tab) == ["The game had moved on in another tab. This is how it stands now."]
 }
 
@@ -126,9 +123,8 @@ test "the switch works, on or off, when the browser can't save it" {
 test "a game and a best score from before the switch open as they were, with it on or off" {
   tab = open_game()
   if each(false, true) { tab.click("Auto-call") }
-  tab.store(
-    :local,
-    "turntable.game",
+  store_game(
+    tab,
     `{"setup":{"shift":["branch",27]},"actions":[{"transfer":{"from":2,"to":7,"count":2}}]}`,
   )
   tab.store(:local, "turntable.records", `{"best":[["branch",700]]}`)

@@ -2,7 +2,7 @@
 import json
 import test_tabs { BrowserTab, becomes_true, css, open_blank_tab, wait }
 import ./deal { DealNumber, Shift }
-import ./stories { steps_of, story_of }
+import ./stories { save_of, steps_of, story_of }
 import ./trail { Trail }
 
 // A tab in which nothing is animated.
@@ -55,6 +55,9 @@ pub fn score(tab: BrowserTab) -> Text { tab.texts(css(".score b")).join("") }
 
 pub fn turns(tab: BrowserTab) -> Text { tab.texts(css(".turns")).join("") }
 
+// The score, the turns that are left and, except on a phone, the cards to come.
+pub fn figures(tab: BrowserTab) -> List<Text> { [score(tab)] + tab.texts(css(".timetable p")) }
+
 // Plays moves such as "582", which takes two cards from track 5 to track 8.
 pub fn play(tab: BrowserTab, moves: Str) {
   for move in moves.words() {
@@ -75,10 +78,20 @@ pub fn open_rush_hour(number: Int, calls: Int = 0) -> BrowserTab {
   tab
 }
 
+// This is written out, so that the tests fail if the page ever looks under another key.
+const game_key = "turntable.game"
+
+pub fn saved_game(tab: BrowserTab) -> Text? { tab.stored(:local, game_key) }
+
+// Saves a game as another tab would, though this one may not be told.
+pub fn store_game(tab: BrowserTab, text: Str, is_heard: Bool = true) {
+  tab.store(:local, game_key, text, is_heard: is_heard)
+}
+
 // Opens a deal in which these steps have been played.
 pub fn open_played(shift: Shift, number: DealNumber, steps: Str) -> BrowserTab {
   tab = open_game()
-  tab.store(:local, "turntable.game", json.encode(story_of(shift, number, steps)))
+  store_game(tab, save_of(shift, number, steps))
   tab.reload()
   tab
 }
@@ -88,7 +101,7 @@ pub fn open_on_phone(shift: Shift, number: DealNumber, steps: Str) -> BrowserTab
   tab = open_blank_tab()
   tab.add_touch_screen()
   tab.resize(360, 640)
-  tab.store(:local, "turntable.game", json.encode(story_of(shift, number, steps)))
+  store_game(tab, save_of(shift, number, steps))
   tab.visit("/")
   tab
 }

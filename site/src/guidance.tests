@@ -1,8 +1,8 @@
 import random
 import test_tabs { BrowserTab, becomes_true, css }
 import ./driver {
-  advice, ask, card, drawn, expect_in_reach, lines, open_game, open_played, open_rush_hour, play,
-  score, shunt,
+  advice, ask, card, drawn, expect_in_reach, figures, lines, open_game, open_played, open_rush_hour,
+  play, saved_game, score, shunt,
 }
 import ./saves
 import ./stories { to_a_dead_end }
@@ -63,7 +63,7 @@ test "a hint in rush hour puts its train on the departure board before any card 
     == "To send out the green 1–2 train, move 1 card from track 3 to 1, then 1 card from track 7 to 1, then 2 cards from track 3 to 7."
   play(tab, "311 711 372")
   expect tab.texts(css(".departures .gone b")) == ["♣\u{FE0E} 1–2"]
-  expect tab.texts(css(".timetable p")) == ["1 turn", "28 cards still to come"]
+  expect figures(tab)[1..] == ["1 turn", "28 cards still to come"]
 }
 
 // Makes the moves that the hint's text lists.
@@ -79,7 +79,7 @@ test "a hint doesn't fill more booked tracks than there are turns left to clear"
   expect tab.texts(css(".hint")) == ["Hint: 4 moves"]
   follow_hint(tab)
   expect tab.count(css(".departures .gone")) == 1
-  expect tab.texts(css(".timetable p")) == ["1 turn", "24 cards still to come"]
+  expect figures(tab)[1..] == ["1 turn", "24 cards still to come"]
   expect tab.count(css(".blocked")) <= 1
 }
 
@@ -124,7 +124,7 @@ test "whatever the player presses, the page warns just when a game that's still 
   presses = ["1", "2", "3", "4", "5", "6", "7", "8", "c", "h", "u", "escape"]
   for _ in 0..50 {
     tab.press(presses[rng.below(presses.size)])
-    saved = saves.read_game(tab.stored(:local, "turntable.game") else "")
+    saved = saves.read_game(saved_game(tab) else "")
     now = saved?.replay() else panic("the game wasn't saved")
     expect advice(tab).contains("or the yard will jam")
       == (now.ending() is none and now.would_jam())

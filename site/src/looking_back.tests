@@ -1,10 +1,10 @@
 import json
-import test_tabs { BrowserTab, becomes_true, css, wait }
+import test_tabs { BrowserTab, becomes_true, wait }
 import ./driver {
   Pixel, Pointer, advice, ask, best_scores, choose, lines, notice, open_game, open_played, play,
-  score, title, turns,
+  saved_game, score, store_game, title, turns,
 }
-import ./stories { story_of, to_a_dead_end, to_the_last_turn }
+import ./stories { save_of, story_of, to_a_dead_end, to_the_last_turn }
 
 with test_tabs
 
@@ -37,7 +37,7 @@ test "where no way is found, nothing changes until the offer is accepted, and it
   look_back(tab)
   expect lines(tab)[1] == "There's a way to win from 1 step back."
   tab.click("Go back")
-  expect tab.stored(:local, "turntable.game") == json.encode(story_of(:rush, 462, "C 133 242 711"))
+  expect saved_game(tab) == save_of(:rush, 462, "C 133 242 711")
   tab.click("Show me")
   while tab.is_visible("Next step") { tab.press("n") }
   expect notice(tab)[0] == "All trains away!"
@@ -50,9 +50,9 @@ test "a game that was lost long ago goes back to the step before no way is found
   look_back(tab)
   kept = 27 - notice(tab)[1].words().list().filter_map(it => it.to_int())[0]
   choose(tab, "Go back")
-  expect kept < 20 and tab.stored(:local, "turntable.game") == json.encode(story.up_to(kept))
+  expect kept < 20 and saved_game(tab) == json.encode(story.up_to(kept))
   expect advice(tab).starts_with("Yes")
-  tab.store(:local, "turntable.game", json.encode(story.up_to(kept + 1)))
+  store_game(tab, json.encode(story.up_to(kept + 1)))
   expect ask(tab).starts_with("I found no way")
 }
 
@@ -68,10 +68,10 @@ test "looking back lapses when another tab changes the game, before or after the
 test "going back doesn't replace a saved game that its tab hasn't shown" {
   tab = open_played(:branch, 29, "{to_the_last_turn} 721")
   look_back(tab)
-  newer = json.encode(story_of(:rush, 7, "C"))
-  tab.store(:local, "turntable.game", newer, is_heard: false)
+  newer = save_of(:rush, 7, "C")
+  store_game(tab, newer, is_heard: false)
   choose(tab, "Go back")
-  expect tab.stored(:local, "turntable.game") == newer and title(tab) == "Rush hour, deal 7"
+  expect saved_game(tab) == newer and title(tab) == "Rush hour, deal 7"
   tab.press("escape")
   expect not advice(tab).contains("Yes")
 }

@@ -1,9 +1,12 @@
 import test_tabs { BrowserTab, css }
-import ./driver { card, drawn, lines, on_track, open_game, open_rush_hour, score, shunt, track }
+import ./driver {
+  card, drawn, figures, lines, on_track, open_game, open_rush_hour, saved_game, score, shunt, track,
+  turns,
+}
 
 with test_tabs
 
-fn clock(tab: BrowserTab) -> List<Text> { tab.texts(css(".timetable :is(h2, p)")) }
+fn counting_down_to(tab: BrowserTab) -> Text { tab.texts(css(".timetable h2")).join("") }
 
 fn tickets(tab: BrowserTab, part: Str) -> List<Text> {
   tab.texts(css(".departures {part}")).map(it => it.replace("\u{FE0E}", ""))
@@ -11,7 +14,8 @@ fn tickets(tab: BrowserTab, part: Str) -> List<Text> {
 
 test "the cards that are shown as due arrive after six turns" {
   tab = open_game()
-  expect clock(tab) == ["Next arrivals in", "6 turns", "12 cards still to come"]
+  expect counting_down_to(tab) == "Next arrivals in"
+  expect figures(tab) == ["0", "6 turns", "12 cards still to come"]
   expect tab.texts(css(".tag")) == ["1", "3", "5", "8"]
   expect drawn(tab, ".queued") == "<b1 r4> bL2> <r1"
   expect [1, 2, 3, 5, 8].map(n => drawn(tab, "#track-{n} .due"))
@@ -23,14 +27,15 @@ test "the cards that are shown as due arrive after six turns" {
   }
 
   shunt(tab, 6, 7, 1)
-  expect clock(tab)[1] == "1 turn" and tab.count(css(".pips .lit")) == 1
+  expect turns(tab) == "1 turn" and tab.count(css(".pips .lit")) == 1
   expect on_track(tab, 1) == "<r1 b2>"
 
   shunt(tab, 7, 6, 1)
   expect [1, 3, 5, 8].map(n => on_track(tab, n))
     == ["<r1 b2> b1>", "<b4 <rL4 <r4", "r2> <bL2", "<rL2 r1>"]
-  expect clock(tab) == ["Next arrivals in", "6 turns", "8 cards still to come"]
-  expect tab.texts(css(".tag")) == ["2", "3", "6", "8"] and score(tab) == "0"
+  expect counting_down_to(tab) == "Next arrivals in"
+  expect figures(tab) == ["0", "6 turns", "8 cards still to come"]
+  expect tab.texts(css(".tag")) == ["2", "3", "6", "8"]
 }
 
 test "calling early pays what the button says, until there's nothing to call" {
@@ -41,17 +46,17 @@ test "calling early pays what the button says, until there's nothing to call" {
   expect score(tab) == "75" and on_track(tab, 8) == "<rL2 r1>"
   tab.click("Call early")
   tab.click("Call early")
-  expect score(tab) == "255" and tab.is_disabled("Call early")
-  expect clock(tab) == ["Shed closes in", "24 turns", "Every card has arrived."]
+  expect counting_down_to(tab) == "Shed closes in" and tab.is_disabled("Call early")
+  expect figures(tab) == ["255", "24 turns", "Every card has arrived."]
   tab.click("Undo")
-  expect score(tab) == "165" and clock(tab)[2] == "4 cards still to come"
+  expect score(tab) == "165" and figures(tab)[2] == "4 cards still to come"
 }
 
 test "a double click calls one batch, and puts down what was held" {
   tab = open_game()
   tab.click(card(1, 2))
   tab.double_click("Call early")
-  expect clock(tab)[2] == "8 cards still to come" and tab.count(css(".held")) == 0
+  expect figures(tab)[2] == "8 cards still to come" and tab.count(css(".held")) == 0
 }
 
 test "a full track that has a booking is marked, and stops an early call" {
@@ -69,14 +74,14 @@ test "a full track that has a booking is marked, and stops an early call" {
 
 test "an early call that would fill every track is refused, and changes nothing" {
   tab = open_rush_hour(3774, calls: 6)
-  saved = tab.stored(:local, "turntable.game")
+  saved = saved_game(tab)
   if each(false, true) { tab.press("c") } else { tab.click("Call early") }
-  expect score(tab) == "450" and clock(tab)[1..] == ["5 turns", "4 cards still to come"]
+  expect figures(tab) == ["450", "5 turns", "4 cards still to come"]
   expect lines(tab) == [
     "The next arrivals would fill every track. Make up a train, or the yard will jam.",
     "Calling now would fill every track and jam the yard.",
   ]
-  expect tab.stored(:local, "turntable.game") == saved
+  expect saved_game(tab) == saved
   tab.click("Undo")
   expect score(tab) == "375"
 }

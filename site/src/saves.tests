@@ -1,28 +1,26 @@
 // Games as the first release saved them. The page runs as JavaScript, so these also check that it
 // shuffles as the other tests do. Don't update one that fails, since people hold games like it.
 import test_tabs { BrowserTab, css }
-import ./driver { advice, on_track, open_game, play, score, title }
+import ./driver { advice, figures, on_track, open_game, play, score, store_game, title }
 
 with test_tabs
 
 fn open_saved(setup: Str, actions: [Str]) -> BrowserTab {
   tab = open_game()
-  tab.store(:local, "turntable.game", "\{\"setup\":{setup},\"actions\":[{actions.join(",")}]}")
+  store_game(tab, "\{\"setup\":{setup},\"actions\":[{actions.join(",")}]}")
   tab.reload()
   tab
 }
 
 fn tracks(tab: BrowserTab) -> List<Text> { List.filled_by(8, i => on_track(tab, i + 1)) }
 
-fn clock(tab: BrowserTab) -> List<Text> { tab.texts(css(".timetable p")) }
-
 test "an old saved game of the branch line loads as it was left" {
   tab = open_saved(`{"shift":["branch",99999]}`, [
     `{"transfer":{"from":7,"to":3,"count":1}},{"transfer":{"from":3,"to":6,"count":3}}`,
     `"call_early","call_early","call_early"`,
   ])
-  expect title(tab) == "Branch line, deal 99999" and score(tab) == "300"
-  expect clock(tab) == ["24 turns", "Every card has arrived."]
+  expect title(tab) == "Branch line, deal 99999"
+  expect figures(tab) == ["300", "24 turns", "Every card has arrived."]
   expect tracks(tab) == [
     "rL2> <r3 b3> <r1", "<r1 b2> b3>", "b1> r4> <b4", "<b2 bL3> <b2", "bL4> <b1", "r2> b1> rL4>",
     "", "r2> bL2>",
@@ -36,8 +34,8 @@ test "an old saved game of the main line loads as it was left" {
     `{"transfer":{"from":1,"to":4,"count":1}},{"transfer":{"from":4,"to":3,"count":3}}`,
     `"call_early","call_early"`,
   ])
-  expect title(tab) == "Main line, deal 27008" and score(tab) == "430"
-  expect clock(tab) == ["28 turns", "Every card has arrived."]
+  expect title(tab) == "Main line, deal 27008"
+  expect figures(tab) == ["430", "28 turns", "Every card has arrived."]
   expect tracks(tab) == [
     "bL2> <bL4 b2> bL3> b3>",
     "<b1 <b3 r2> g1> <b4 <b1",
@@ -58,8 +56,8 @@ test "an old saved game of rush hour loads as it was left" {
     `{"transfer":{"from":2,"to":7,"count":2}},{"transfer":{"from":3,"to":7,"count":1}}`,
     `"call_early","call_early"`,
   ])
-  expect title(tab) == "Rush hour, deal 7964" and score(tab) == "215"
-  expect clock(tab) == ["5 turns", "16 cards still to come"]
+  expect title(tab) == "Rush hour, deal 7964"
+  expect figures(tab) == ["215", "5 turns", "16 cards still to come"]
   expect tracks(tab) == [
     "<r1 <g4 <y3 g3> <g2",
     "yL4> <b2 <r1 <r3",
@@ -76,14 +74,14 @@ const call = `"call_early"`
 
 test "an old game that ended in a call which filled the yard opens as it stood before that call" {
   tab = open_saved(`{"shift":["rush",3774]}`, [call; 7])
-  expect title(tab) == "Rush hour, deal 3774" and score(tab) == "450"
-  expect clock(tab) == ["5 turns", "4 cards still to come"]
+  expect title(tab) == "Rush hour, deal 3774"
+  expect figures(tab) == ["450", "5 turns", "4 cards still to come"]
   expect advice(tab)
     == "The next arrivals would fill every track. Make up a train, or the yard will jam."
   before = tracks(tab)
   play(tab, "341")
   tab.reload()
-  expect score(tab) == "450" and clock(tab)[0] == "4 turns"
+  expect figures(tab)[..2] == ["450", "4 turns"]
   tab.click("Undo")
   expect tracks(tab) == before
   tab.click("Undo")

@@ -1,5 +1,7 @@
 import test_tabs { BrowserTab, css, wait }
-import ./driver { advice, card, on_track, open_game, play, score, title }
+import ./driver {
+  advice, card, on_track, open_game, play, saved_game, score, store_game, title, turns,
+}
 
 with test_tabs
 
@@ -19,10 +21,10 @@ test "a game is still there after a reload, and can still be undone" {
 test "a saved game that's damaged or breaks the rules isn't loaded" {
   tab = open_game()
   play(tab, "152")
-  good = tab.stored(:local, "turntable.game") else panic("nothing was saved")
+  good = saved_game(tab) else panic("nothing was saved")
   for bad in ["[", good.replace(`"count":2`, `"count":3`), good.replace(`"to":4`, `"to":8`)] {
     expect bad != good
-    tab.store(:local, "turntable.game", bad)
+    store_game(tab, bad)
     tab.reload()
     expect on_track(tab, 1) == "<r1 b2>" and title(tab) == "Branch line, deal 1"
     expect advice(tab) == unreadable
@@ -31,7 +33,7 @@ test "a saved game that's damaged or breaks the rules isn't loaded" {
 
 fn open_garbage() -> BrowserTab {
   tab = open_game()
-  tab.store(:local, "turntable.game", "garbage")
+  store_game(tab, "garbage")
   tab.reload()
   tab
 }
@@ -65,7 +67,7 @@ test "a tab that has read its game keeps it, and doesn't call it lost, if the sa
   tab = open_game()
   play(tab, "152")
   tab.reload()
-  tab.store(:local, "turntable.game", "garbage")
+  store_game(tab, "garbage")
   expect on_track(tab, 5) == "r2> <b2 r1>" and advice(tab) != unreadable
 }
 
@@ -93,12 +95,12 @@ test "moves that couldn't be saved are kept, and are saved once there's room" {
   tab.set_storage_full(false)
   play(tab, "761")
   tab.reload()
-  expect on_track(tab, 8) == "<rL2 r1>" and tab.texts(css(".timetable p"))[0] == "2 turns"
+  expect on_track(tab, 8) == "<rL2 r1>" and turns(tab) == "2 turns"
 }
 
 test "a game can be played and saved over one that can't be read" {
   tab = open_game()
-  tab.store(:local, "turntable.game", "[")
+  store_game(tab, "[")
   tab.reload()
   play(tab, "152")
   tab.reload()
@@ -108,7 +110,7 @@ test "a game can be played and saved over one that can't be read" {
 // Another tab saves a game, and this one isn't told.
 fn miss_a_save(tab: BrowserTab) -> Text {
   newer = `{"setup":{"shift":["rush",7]},"actions":["call_early"]}`
-  tab.store(:local, "turntable.game", newer, is_heard: false)
+  store_game(tab, newer, is_heard: false)
   newer
 }
 
@@ -117,7 +119,7 @@ test "a move in a tab that missed another's save doesn't erase that game" {
   play(tab, "152")
   newer = miss_a_save(tab)
   play(tab, "671")
-  expect tab.stored(:local, "turntable.game") == newer
+  expect saved_game(tab) == newer
   expect title(tab) == "Rush hour, deal 7" and score(tab) == "75"
   expect advice(tab) == "The game had moved on in another tab. This is how it stands now."
   tab.click("Undo")
@@ -140,12 +142,12 @@ test "no control replaces a saved game that its tab hasn't shown" {
   wait(1s)
   newer = miss_a_save(tab)
   for control in controls.split(',') { tab.click(control.trim()) }
-  expect tab.stored(:local, "turntable.game") == newer and title(tab) == "Rush hour, deal 7"
+  expect saved_game(tab) == newer and title(tab) == "Rush hour, deal 7"
 }
 
 test "a lesson that's found in place of the saved game doesn't shut the player out of the shifts" {
   tab = open_game()
-  tab.store(:local, "turntable.game", `{"setup":{"lesson":"turning"},"actions":[]}`)
+  store_game(tab, `{"setup":{"lesson":"turning"},"actions":[]}`)
   tab.reload()
   expect title(tab) == "Branch line, deal 1" and tab.is_enabled("New game")
 }

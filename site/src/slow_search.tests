@@ -1,11 +1,10 @@
 // What the page says when a search runs out of time.
-import json
 import test_tabs { BrowserTab, becomes_true, css, open_blank_tab }
 import ./deal { Shift }
-import ./driver { ask, choose, expect_in_reach, open_game, open_played }
+import ./driver { ask, choose, expect_in_reach, open_game, open_played, store_game }
 import ./planner { Puzzle }
 import ./searcher { Searcher }
-import ./stories { game_of, story_of, to_a_dead_end, to_the_last_turn }
+import ./stories { game_of, save_of, to_a_dead_end, to_the_last_turn }
 
 // `is_slow` says of each search in turn whether it runs out of time. Any after those finish.
 type SlowSearcher { is_slow: List<Bool> = [], timeouts: Int = 0, dead_ends: List<Puzzle> = [] }
@@ -69,7 +68,7 @@ test "whichever searches run out of time, the answer says so, and never that no 
     (Shift.rush, 462, to_a_dead_end),
   )
   tab = open_blank_tab()
-  tab.store(:local, "turntable.game", json.encode(story_of(shift, number, steps)))
+  store_game(tab, save_of(shift, number, steps))
   tab.visit("/")
   Searcher.is_slow = [each(false, true), each(false, true), each(false, true), each(false, true)]
   if tab.is_enabled("Can I win?") {

@@ -1,4 +1,5 @@
 // Games that several files' tests play.
+import json
 import ./deal { DealNumber, Shift }
 import ./game { Action, Game }
 import ./playthrough { Playthrough }
@@ -27,6 +28,11 @@ fn step_of(word: Str) -> Action {
 
 pub fn story_of(shift: Shift, number: DealNumber, line: Str) -> Playthrough {
   Playthrough { setup: :shift(shift, number), actions: steps_of(line) }
+}
+
+// That game as the page saves it.
+pub fn save_of(shift: Shift, number: DealNumber, line: Str) -> Text {
+  json.encode(story_of(shift, number, line))
 }
 
 pub fn game_of(shift: Shift, number: DealNumber, line: Str) -> Game {

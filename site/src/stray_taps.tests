@@ -1,10 +1,10 @@
 // Taps that land on the ending notice's buttons before the player can have seen them.
-import json
 import test_tabs { BrowserTab, becomes_true, css, wait }
 import ./driver {
-  Pixel, Pointer, card, middle, notice, open_on_phone, open_played, play, score, title, turns,
+  Pixel, Pointer, card, figures, middle, notice, open_on_phone, open_played, play, score,
+  store_game, title,
 }
-import ./stories { story_of, to_a_dead_end, to_the_last_turn }
+import ./stories { save_of, to_a_dead_end, to_the_last_turn }
 
 with test_tabs
 
@@ -23,7 +23,10 @@ fn play_on() -> BrowserTab {
   tab
 }
 
-fn standing(tab: BrowserTab) -> List<Text> { [title(tab), score(tab), turns(tab)] }
+const deal_29 = "Branch line, deal 29"
+const as_lost: List<Text> = ["660", "0 turns"]
+const on_the_last_turn: List<Text> = ["660", "1 turn"]
+const as_dealt: List<Text> = ["0", "6 turns"]
 
 test "playing on without waiting leaves a lost game as it was" {
   set_time_limit(120s)
@@ -33,9 +36,9 @@ test "playing on without waiting leaves a lost game as it was" {
   Pointer.finger.press(tab, each(another_deal, play_it_again, take_that_back))
   wait(rest)
   Pointer.finger.lift(tab)
-  expect standing(tab) == ["Branch line, deal 29", "660", "0 turns"]
+  expect title(tab) == deal_29 and figures(tab) == as_lost
   tab.reload()
-  expect standing(tab) == ["Branch line, deal 29", "660", "0 turns"]
+  expect title(tab) == deal_29 and figures(tab) == as_lost
   expect notice(tab)[0] == "The shed has closed"
 }
 
@@ -44,15 +47,15 @@ test "after a tap that came too soon, a single tap works" {
   wait(400ms)
   Pointer.finger.tap(tab, another_deal)
   wait(1500ms)
-  (button, points, left) = each((take_that_back, "660", "1 turn"), (play_it_again, "0", "6 turns"))
+  (button, expected) = each((take_that_back, on_the_last_turn), (play_it_again, as_dealt))
   Pointer.finger.tap(tab, button)
-  expect standing(tab) == ["Branch line, deal 29", points, left]
+  expect title(tab) == deal_29 and figures(tab) == expected
 }
 
 test "U and the Undo button work as soon as the notice comes up" {
   tab = play_on()
   if each(false, true) { tab.press("u") } else { tab.tap("Undo") }
-  expect standing(tab) == ["Branch line, deal 29", "660", "1 turn"]
+  expect title(tab) == deal_29 and figures(tab) == on_the_last_turn
 }
 
 test "tapping “Stay here” twice stays" {
@@ -94,8 +97,7 @@ fn Occasion.bring_about(self, tab: BrowserTab) {
   wait(2s)
   if self == :reloaded { return tab.reload() }
   if self == :replaced_by_another_tab {
-    other = story_of(:rush, 462, "{to_a_dead_end} 581")
-    return tab.store(:local, "turntable.game", json.encode(other))
+    return store_game(tab, save_of(:rush, 462, "{to_a_dead_end} 581"))
   }
 
   tab.click("Look back")
@@ -105,7 +107,7 @@ fn Occasion.bring_about(self, tab: BrowserTab) {
   tab.click("Stay here")
 }
 
-fn outcome(tab: BrowserTab) -> List<Text> { standing(tab) + notice(tab) }
+fn outcome(tab: BrowserTab) -> List<Text> { [title(tab)] + figures(tab) + notice(tab) }
 
 fn buttons(tab: BrowserTab) -> List<Text> { tab.texts(css(".ending button")) }
 
@@ -162,5 +164,5 @@ test "a press that was begun on something else doesn't count for a button that c
 test "a key presses a notice's button at once" {
   tab = play_on()
   tab.press_in("Take that back", each("enter", "space"))
-  expect standing(tab) == ["Branch line, deal 29", "660", "1 turn"]
+  expect title(tab) == deal_29 and figures(tab) == on_the_last_turn
 }

@@ -1,7 +1,7 @@
 import test_tabs { BrowserTab, css, wait }
 import ./driver {
-  advice, ask, best_scores, drawn, lines, notice, open_game, open_played, open_rush_hour,
-  open_with_way, play, score, shunt, uncounted,
+  advice, ask, best_scores, lines, notice, open_game, open_played, open_rush_hour, open_with_way,
+  play, score, shunt, turns, uncounted,
 }
 import ./stories { opening, to_the_last_turn }
 
@@ -110,7 +110,7 @@ test "Hide or a hint hides a way, and asking brings back the same one" {
   show_way(tab)
   if each(false, true) { tab.click("Hide") } else { tab.click("Hint") }
   tab.press("n")
-  expect not tab.is_visible("Next step") and tab.texts(css(".turns")) == ["11 turns"]
+  expect not tab.is_visible("Next step") and turns(tab) == "11 turns"
   expect show_way(tab) == (3, 780) and tab.attribute("Hint", "aria-pressed") == "false"
 }
 
