@@ -3,7 +3,7 @@ import test_tabs { BrowserTab, becomes_true, css, wait }
 import ./deal { DealNumber, Shift }
 import ./driver {
   advice, ask, best_scores, figures, lines, notice, open_game, open_played, open_with_way, play,
-  saved_game, score, store_game,
+  saved_game, score, screen_sizes, store_game,
 }
 import ./stories { save_of }
 
@@ -253,9 +253,7 @@ test "word of a call moves neither the board nor the tools, beside a warning and
   set_time_limit(120s)
   tab = open_way_with_a_call()
   show_with_switch_on(tab)
-  for (width, height) in [
-    (360, 640), (390, 844), (320, 568), (640, 360), (844, 390), (800, 600), (1280, 800),
-  ] {
+  for (width, height) in screen_sizes {
     tab.resize(width, height)
     before = tab.bounding_boxes(css("#board, .guidance, .tools"))
     tab.press("n")

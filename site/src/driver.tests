@@ -165,6 +165,14 @@ pub fn choose(tab: BrowserTab, label: Str) {
   tab.click(label)
 }
 
+// Presses "Look back", on the notice or under the board, and returns the answer as it comes up.
+pub fn look_back(tab: BrowserTab, pointer: Pointer = :mouse) -> ignorable Text {
+  wait(1s)
+  if pointer == :finger { tab.tap("Look back") } else { tab.click("Look back") }
+  expect becomes_true(30s, () => not tab.has_text(css("main"), "Looking"))
+  tab.texts(css(".ending .answer, main:not(:has(.ending)) .guidance p:not(.warning)")).join(" ")
+}
+
 pub const uncounted =
   "This doesn't count as a best score, since you were shown a way for this deal."
 
@@ -174,6 +182,11 @@ pub fn best_scores(tab: BrowserTab) -> List<Text> {
   tab.click("Cancel")
   listed
 }
+
+// Phones that are upright and on their side, and then larger screens.
+pub const screen_sizes = [
+  (360, 640), (390, 844), (320, 568), (640, 360), (844, 390), (800, 600), (1280, 800), (1920, 1080),
+]
 
 // Everything under the board is on the screen, and nothing there covers anything else.
 pub fn expect_in_reach(tab: BrowserTab, width: Int, height: Int) {

@@ -2,7 +2,7 @@ import random
 import test_tabs { BrowserTab, becomes_true, css }
 import ./driver {
   advice, ask, card, drawn, expect_in_reach, figures, lines, open_game, open_played, open_rush_hour,
-  play, saved_game, score, shunt,
+  play, saved_game, score, screen_sizes, shunt,
 }
 import ./saves
 import ./stories { to_a_dead_end }
@@ -137,9 +137,7 @@ test "the board stays put whatever is said under it, and all of that can be read
   set_time_limit(240s)
   (number, calls) = each((19, 3), (73357, 5))
   tab = open_rush_hour(number, calls: calls - 1)
-  for (width, height) in [
-    (360, 640), (390, 844), (320, 568), (640, 360), (844, 390), (800, 600), (1280, 800),
-  ] {
+  for (width, height) in screen_sizes {
     tab.resize(width, height)
     board = tab.bounding_box(css("#board"))
 
@@ -173,10 +171,7 @@ test "the warning stays up and the board stays put, through asking, watching and
     each((19, "C C C", "Show me,Hide"), (462, to_a_dead_end, "Look back,Stay here"))
   tab = open_played(:rush, number, steps)
   warning = lines(tab)[0]
-  for (width, height) in [
-    (360, 640), (390, 844), (320, 568), (640, 360), (844, 390), (800, 600), (1280, 800),
-    (1920, 1080),
-  ] {
+  for (width, height) in screen_sizes {
     tab.resize(width, height)
     board = tab.bounding_box(css("#board"))
     tab.press("w")

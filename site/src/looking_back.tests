@@ -1,14 +1,16 @@
 import json
-import test_tabs { BrowserTab, becomes_true, wait }
+import test_tabs { becomes_true, wait }
 import ./driver {
-  Pixel, Pointer, advice, ask, best_scores, choose, lines, notice, open_game, open_played, play,
-  saved_game, score, store_game, title, turns,
+  Pixel, Pointer, advice, ask, best_scores, choose, lines, look_back, notice, open_game,
+  open_played, play, saved_game, score, store_game, title, turns,
 }
 import ./stories { save_of, story_of, to_a_dead_end, to_the_last_turn }
 
 with test_tabs
 
-fn look_back(tab: BrowserTab) {
+test "the page says that it's looking back until it has an offer, on a notice or under the board" {
+  tab = open_played(:rush, 462, each(to_a_dead_end, "{to_a_dead_end} 581"))
+  if tab.is_enabled("Can I win?") { ask(tab) }
   choose(tab, "Look back")
   expect tab.is_visible("Looking back through the game…")
   expect becomes_true(30s, () => tab.is_visible("Go back"))
@@ -59,7 +61,13 @@ test "a game that was lost long ago goes back to the step before no way is found
 test "looking back lapses when another tab changes the game, before or after the offer" {
   (here, there) = (open_played(:rush, 462, to_a_dead_end), open_game())
   ask(here)
-  if each(false, true) { look_back(here) } else { here.click("Look back") }
+  if each(false, true) {
+    expect look_back(here) == "There's a way to win from 1 step back."
+      and here.is_visible("Go back")
+  } else {
+    here.click("Look back")
+  }
+
   there.click("Undo")
   wait(30s)
   expect not advice(here).contains("back") and not here.is_visible("Go back")

@@ -1,7 +1,9 @@
 // What the page says when a search runs out of time.
-import test_tabs { BrowserTab, becomes_true, css, open_blank_tab }
+import test_tabs { css, open_blank_tab }
 import ./deal { Shift }
-import ./driver { ask, choose, expect_in_reach, open_game, open_played, store_game }
+import ./driver {
+  ask, choose, expect_in_reach, look_back, open_game, open_played, screen_sizes, store_game,
+}
 import ./planner { Puzzle }
 import ./searcher { Searcher }
 import ./stories { game_of, save_of, to_a_dead_end, to_the_last_turn }
@@ -23,12 +25,6 @@ SlowSearcher is Searcher {
 }
 
 with test_tabs, Searcher = SlowSearcher {}
-
-fn look_back(tab: BrowserTab) -> Text {
-  choose(tab, "Look back")
-  expect becomes_true(30s, () => not tab.has_text(css("main"), "Looking"))
-  tab.texts(css(".ending .answer, main:not(:has(.ending)) .guidance p:not(.warning)")).join(" ")
-}
 
 const out_of_time = "The search ran out of time. Please try again."
 
@@ -114,10 +110,7 @@ test "an answer that only changes the notice's words starts its buttons' second 
 test "an offer that tells of the time fits beside the warning, and the board stays put" {
   set_time_limit(240s)
   tab = open_played(:rush, 462, to_a_dead_end)
-  for (width, height) in [
-    (360, 640), (390, 844), (320, 568), (640, 360), (844, 390), (800, 600), (1280, 800),
-    (1920, 1080),
-  ] {
+  for (width, height) in screen_sizes {
     tab.resize(width, height)
     board = tab.bounding_box(css("#board"))
     Searcher.is_slow = [true, true]

@@ -1,7 +1,7 @@
 // Taps that land on the ending notice's buttons before the player can have seen them.
-import test_tabs { BrowserTab, becomes_true, css, wait }
+import test_tabs { BrowserTab, css, wait }
 import ./driver {
-  Pixel, Pointer, card, figures, middle, notice, open_on_phone, open_played, play, score,
+  Pixel, Pointer, card, figures, look_back, middle, notice, open_on_phone, open_played, play, score,
   store_game, title,
 }
 import ./stories { save_of, to_a_dead_end, to_the_last_turn }
@@ -61,9 +61,7 @@ test "U and the Undo button work as soon as the notice comes up" {
 test "tapping “Stay here” twice stays" {
   set_time_limit(120s)
   tab = open_on_phone(:rush, 462, "{to_a_dead_end} 581")
-  wait(1500ms)
-  tab.tap("Look back")
-  expect becomes_true(30s, () => tab.is_visible("There's a way to win from 2 steps back."))
+  expect look_back(tab, pointer: :finger) == "There's a way to win from 2 steps back."
   wait(1500ms)
   for _ in 0..2 {
     Pointer.finger.tap(tab, Pixel { x: 228.0, y: 398.0 })
@@ -100,8 +98,8 @@ fn Occasion.bring_about(self, tab: BrowserTab) {
     return store_game(tab, save_of(:rush, 462, "{to_a_dead_end} 581"))
   }
 
-  tab.click("Look back")
-  expect becomes_true(30s, () => tab.is_visible("Go back"))
+  look_back(tab)
+  expect tab.is_visible("Go back")
   if self == :way_offered { return }
   wait(2s)
   tab.click("Stay here")
