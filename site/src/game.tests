@@ -3,15 +3,14 @@ import ./brute_force { allowed_moves }
 import ./card { Kind, Livery }
 import ./deal { DealNumber, Shift }
 import ./notation { bookings_of, yard_of }
+import ./stories { laid_out }
 
-fn game_of(tracks: [Str], expected: Str) -> Game {
-  Game(yard_of(tracks), bookings_of(expected), Pace { interval: 2, closing: 3 })
-}
+const brisk = Pace { interval: 2, closing: 3 }
 
 fn shunt(from: Track, to: Track, count: Int) -> Action { :transfer(Move { from, to, count }) }
 
 test "a batch arrives after its turns, and the last is followed by the closing turns" {
-  var game = game_of(["<r1"], "1:<b1 2:<b2 3:<b3 4:b4> 5:<g1 6:<g2 7:<g3 8:<g4")
+  var game = laid_out(["<r1"], "1:<b1 2:<b2 3:<b3 4:b4> 5:<g1 6:<g2 7:<g3 8:<g4", brisk)
   game.play(shunt(0, 1, 1))
   expect game.turns_left == 1 and game.yard == yard_of(["", "r1>"])
   game.play(shunt(1, 2, 1))
@@ -23,7 +22,7 @@ test "a batch arrives after its turns, and the last is followed by the closing t
 }
 
 test "calling early earns a bonus for each turn that's given up" {
-  var game = game_of(["<r1"], "1:<b1 2:<b2 3:<b3 4:b4> 5:<g1 6:<g2 7:<g3 8:<g4")
+  var game = laid_out(["<r1"], "1:<b1 2:<b2 3:<b3 4:b4> 5:<g1 6:<g2 7:<g3 8:<g4", brisk)
   game.play(:call_early)
   expect game.score() == 30
   game.play(shunt(0, 1, 1))
@@ -32,25 +31,25 @@ test "calling early earns a bonus for each turn that's given up" {
 }
 
 test "a train that's made on the last turn leaves in time to make room" {
-  var game = game_of(["<rL2 <r1", "<g1 <g2 <g3 r2> <b1"], "1:<y1")
+  var game = laid_out(["<rL2 <r1", "<g1 <g2 <g3 r2> <b1"], "1:<y1", brisk)
   game.play(shunt(1, 2, 1))
   game.play(shunt(1, 0, 4))
   expect game.departed.size == 1 and game.yard.tracks[0].size == 4 and game.ending() is none
 }
 
 test "an arrival can complete a train, and one train can follow another" {
-  var game = game_of(["<rL2 <r1"], "1:r2>")
+  var game = laid_out(["<rL2 <r1"], "1:r2>", brisk)
   game.play(:call_early)
   expect game.ending() == :cleared
   expect game.score() == 50 + 30 + 15
 
-  var double = game_of(["<rL2 <r1", "b2> b1> bL2> r2>"], "")
+  var double = laid_out(["<rL2 <r1", "b2> b1> bL2> r2>"], "", brisk)
   double.play(shunt(1, 0, 4))
   expect double.departed.map(it => it.livery) == [:red, :blue]
 }
 
 test "a card that has no room jams the yard, and can't be called" {
-  var game = game_of(["<r1 <r1 <r1 <r2 <r2 <r2", "<b1"], "1:<g1")
+  var game = laid_out(["<r1 <r1 <r1 <r2 <r2 <r2", "<b1"], "1:<g1", brisk)
   expect game.play(:call_early) fails Objection.track_full(0)
   game.play(shunt(1, 2, 1))
   game.play(shunt(2, 1, 1))
@@ -63,9 +62,9 @@ const six = "<r1 <r1 <r1 <r2 <r2 <r2"
 
 test "a call is refused if it would fill the last free place, and not if it would leave one" {
   batch = "1:<b1 2:<b2 3:<b3 4:<b4"
-  var game = game_of([five, five, five, five, six, six, six, six], batch)
+  var game = laid_out([five, five, five, five, six, six, six, six], batch, brisk)
   expect game.play(:call_early) fails Objection.yard_full
-  var roomier = game_of([five, five, five, five, five, six, six, six], batch)
+  var roomier = laid_out([five, five, five, five, five, six, six, six], batch, brisk)
   roomier.play(:call_early)
   expect roomier.yard.card_count() == 47 and roomier.ending() is none
 }
@@ -74,18 +73,20 @@ test "a call is refused if it would fill the last free place, and not if it woul
 // cards are booked for track 1 here, though no deal does that.
 test "a call onto 44 cards is accepted if one of its cards completes a train" {
   tracks = ["<bL4 <b1 <b2 <b3", five, five, six, six, six, six, six]
-  var game = game_of(tracks, "1:<b4 1:<y1 2:<y2 3:<y3")
+  var game = laid_out(tracks, "1:<b4 1:<y1 2:<y2 3:<y3", brisk)
   expect game.yard.card_count() == 44
   game.play(:call_early)
   expect game.departed.size == 1 and game.yard.card_count() == 43 and game.ending() is none
-  var unlucky = game_of(tracks, "1:<y4 1:<y1 2:<y2 3:<y3")
+  var unlucky = laid_out(tracks, "1:<y4 1:<y1 2:<y2 3:<y3", brisk)
   expect unlucky.play(:call_early) fails Objection.yard_full
 }
 
-test "a yard with no room at all is jammed" { expect game_of([six; 8], "").ending() == :jammed }
+test "a yard with no room at all is jammed" {
+  expect laid_out([six; 8], "", brisk).ending() == :jammed
+}
 
 test "the shed closes when the last turns run out, unless the last one clears it" {
-  var game = game_of(["r2> r1> rL2>"], "")
+  var game = laid_out(["r2> r1> rL2>"], "", brisk)
   game.play(shunt(0, 1, 1))
   game.play(shunt(1, 0, 1))
   var late = copy game
@@ -96,7 +97,7 @@ test "the shed closes when the last turns run out, unless the last one clears it
 }
 
 test "an empty yard isn't cleared while cards are still to come" {
-  expect game_of([], "1:<r1").ending() is none
+  expect laid_out([], "1:<r1", brisk).ending() is none
 }
 
 // How many there are of each card, counting those that have left.

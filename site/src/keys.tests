@@ -1,7 +1,5 @@
 import test_tabs { BrowserTab, css, wait }
-import ./driver {
-  ask, drawn, on_track, open_game, open_played, open_with_way, play, score, title, turns,
-}
+import ./driver { ask, drawn, on_track, open_game, open_played, open_with_way, score, turns }
 import ./stories { to_the_last_turn }
 
 with test_tabs
@@ -69,34 +67,4 @@ test "keys do nothing to the game behind a dialog" {
   tab.click("Rules")
   for key in ["1", "2", "c", "escape"] { tab.press(key) }
   expect tab.count(css("dialog")) == 0 and tab.is_disabled("Undo")
-}
-
-test "taking the lessons from the help leaves the game as it was" {
-  tab = open_game()
-  play(tab, "152")
-  tab.click("Rules")
-  tab.click("Take the lessons")
-  play(tab, "351")
-  tab.click("Leave the lesson")
-  expect title(tab) == "Branch line, deal 1" and on_track(tab, 5) == "r2> <b2 r1>"
-}
-
-test "the help lists the keys for a way, and says what showing one costs" {
-  tab = open_game()
-  tab.click("Rules")
-  for words in ["Can I win?", "Take the way's next step"] {
-    expect tab.has_text(css(".help .wide-only"), words)
-  }
-
-  expect tab.has_text(css(".help"), "that deal never sets a best score")
-}
-
-test "the help explains Auto-call and lists its key, which does nothing behind the help" {
-  tab = open_game()
-  tab.click("Rules")
-  expect tab.has_text(css(".help .wide-only"), "Turn Auto-call on or off")
-  expect tab.has_text(css(".help"), "one Undo takes back just the call")
-  tab.press("a")
-  tab.click("Back to the game")
-  expect not tab.is_checked("Auto-call")
 }

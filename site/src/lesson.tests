@@ -39,8 +39,12 @@ test "a lesson leaves the game that was under way as it stood" {
   tab.click("Rules")
   tab.click("Take the lessons")
   play(tab, "351")
-  tab.click("Undo")
-  play(tab, "353")
+  is_finished = each(false, true)
+  if is_finished {
+    tab.click("Undo")
+    play(tab, "353")
+  }
+
   if each(false, true) { tab.reload() } else { tab.click("Leave the lesson") }
   expect title(tab) == "Branch line, deal 1" and on_track(tab, 5) == "r2> <b2 r1>"
 }

@@ -3,38 +3,38 @@ import ./brute_force { allowed_moves }
 import ./card { Card, Kind, Load, Number }
 import ./deal { DealNumber, Shift }
 import ./game { Pace }
-import ./notation { bookings_of, yard_of }
+import ./notation { yard_of }
 import ./outlook
+import ./stories { laid_out }
 import ./yard { Track }
 
-fn game_of(tracks: [Str], expected: Str, turns: game.Turns) -> Game {
-  Game(yard_of(tracks), bookings_of(expected), Pace { interval: turns, closing: turns })
-}
+// That many turns before the arrivals, and as many after them.
+fn in_turns(turns: game.Turns) -> Pace { Pace { interval: turns, closing: turns } }
 
 test "a hint is offered only if there are turns enough for it" {
   tracks = ["<g4 rL2>", "<g4 <r1", "<g4 <r2"]
-  found = find_hint(game_of(tracks, "8:<b1", 3)) else panic("there should be a hint")
+  found = find_hint(laid_out(tracks, "8:<b1", in_turns(3))) else panic("there should be a hint")
   expect found.moves.size == 3 and found.train.livery == :red
-  expect find_hint(game_of(tracks, "8:<b1", 2)) is none
+  expect find_hint(laid_out(tracks, "8:<b1", in_turns(2))) is none
 }
 
 test "a hint may build a train backward, and then turn it" {
-  found = find_hint(game_of(["<g4 <rL2", "<g4 r2> r1>"], "", 2))
+  found = find_hint(laid_out(["<g4 <rL2", "<g4 r2> r1>"], "", in_turns(2)))
   expect found?.moves == [Move { from: 0, to: 1, count: 1 }, Move { from: 1, to: 2, count: 3 }]
 }
 
 test "an arrival that would complete the train doesn't make a hint" {
-  expect find_hint(game_of(["<rL2", "<r1"], "1:<r2", 1)) is none
+  expect find_hint(laid_out(["<rL2", "<r1"], "1:<r2", in_turns(1))) is none
 }
 
 test "a hint isn't offered if the arrivals straight after its last move would jam the yard" {
   tracks = ["<rL2 <r1", "<r2", "<g1 <g1 <g1 <g2 <g2 <g2"]
-  expect find_hint(game_of(tracks, "4:<b1", 1)) is not none
-  expect find_hint(game_of(tracks, "3:<b1", 1)) is none
+  expect find_hint(laid_out(tracks, "4:<b1", in_turns(1))) is not none
+  expect find_hint(laid_out(tracks, "3:<b1", in_turns(1))) is none
 }
 
 test "moves that don't send out a train aren't accepted as a hint" {
-  start = game_of(["<rL2 <r1", "<r2"], "", 5)
+  start = laid_out(["<rL2 <r1", "<r2"], "", in_turns(5))
   finish = Move { from: 1, to: 0, count: 1 }
   expect check(start, [finish]) is not none
   expect check(start, []) is none
@@ -65,7 +65,7 @@ fn compare_searches(seed: Int, turns: game.Turns) -> Bool {
   }
 
   if shed.ready_track() is not none { return true }
-  is_found = find_hint(Game(shed, [], Pace { interval: turns, closing: turns })) is not none
+  is_found = find_hint(Game(shed, [], in_turns(turns))) is not none
   expect is_found == can_send_train(shed, turns)
   is_found
 }
@@ -244,7 +244,7 @@ test "a train that was broken up by four moves is put together again" (
       shed.transfer(move)
       if shed.ready_track() is not none { continue }
       expect candidates(shed, made, [], made).has(Move { ..move, from: move.to, to: move.from })
-      expect find_hint(Game(shed, [], Pace { interval: made, closing: made })) is not none
+      expect find_hint(Game(shed, [], in_turns(made))) is not none
     }
   }
 }
@@ -335,7 +335,7 @@ test "the search looks at only a few positions in most of a game" {
 // This was the worst of 169,000 positions in rush hour.
 test "the search is still short when there are many ways to a train, and each ends in a jam" {
   set_time_limit(120s)
-  crowded = game_of(
+  crowded = laid_out(
     [
       "<y3 <r2 <y1",
       "<r1",
@@ -347,7 +347,7 @@ test "the search is still short when there are many ways to a train, and each en
       "yL2> b2> y1>",
     ],
     "4:<r2 5:<y1 6:<b1 7:r4>",
-    4,
+    in_turns(4),
   )
   expect find_hint(crowded) is none and work_for(crowded) <= 10_000
 }
@@ -355,7 +355,7 @@ test "the search is still short when there are many ways to a train, and each en
 // The red train is two moves away, but three booked tracks are full. A search that counts on having
 // all four turns for the train looks at 74,000 positions here.
 test "the search is still short when making room takes the turns that a train would need" {
-  crowded = game_of(
+  crowded = laid_out(
     [
       "<rL2 r1> <b1 <r1",
       "g2> g1> yL4> yL3> <r2 y1>",
@@ -367,7 +367,7 @@ test "the search is still short when making room takes the turns that a train wo
       "b1> <y2 <b4 g3>",
     ],
     "2:<y2 3:<g1 4:<b3 7:<g4",
-    4,
+    in_turns(4),
   )
   expect find_hint(crowded) is none and work_for(crowded) <= 1000
 }
@@ -381,7 +381,7 @@ test "the search is short in crowded yards whose fullest tracks are booked" {
 // This hint took the longest to find in those positions.
 test "the search doesn't give up on a hint that's hard to find" {
   set_time_limit(120s)
-  crowded = game_of(
+  crowded = laid_out(
     [
       "<yL2 b1> bL4> y4> <gL3 <rL4",
       "bL3>",
@@ -392,7 +392,7 @@ test "the search doesn't give up on a hint that's hard to find" {
       "r2> <b1",
     ],
     "2:y2> 4:r4> 5:yL4> 8:<g3",
-    4,
+    in_turns(4),
   )
   expect find_hint(crowded) is not none and work_for(crowded) <= 10_000
 }

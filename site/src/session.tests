@@ -6,7 +6,7 @@ import ./driver {
 with test_tabs
 
 const to_a_jam = "232 432 671 761 671 761"
-const opening = "Move a locomotive to a door, facing out, with its wagons behind it in order."
+const first_advice = "Move a locomotive to a door, facing out, with its wagons behind it in order."
 const unreadable = "Your saved game couldn't be read, so this is a new one."
 
 test "a game is still there after a reload, and can still be undone" {
@@ -39,7 +39,7 @@ fn open_garbage() -> BrowserTab {
 }
 
 test "the page says that a save couldn't be read, but not after a move, nor on a first visit" {
-  expect advice(open_game()) == opening
+  expect advice(open_game()) == first_advice
   tab = open_garbage()
   expect title(tab) == "Branch line, deal 1" and advice(tab) == unreadable
   play(tab, "152")
@@ -60,7 +60,7 @@ test "word of an unreadable save goes once the player does anything, even if not
   (there, back) = ways[each(0..ways.size)]
   tab.click(there)
   tab.click(back)
-  expect advice(tab) == opening
+  expect advice(tab) == first_advice
 }
 
 test "a tab that has read its game keeps it, and doesn't call it lost, if the save is then damaged" {

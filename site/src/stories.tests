@@ -1,7 +1,8 @@
 // Games that several files' tests play.
 import json
 import ./deal { DealNumber, Shift }
-import ./game { Action, Game }
+import ./game { Action, Game, Pace }
+import ./notation { bookings_of, yard_of }
 import ./playthrough { Playthrough }
 import ./yard { Move, Track }
 
@@ -37,4 +38,9 @@ pub fn save_of(shift: Shift, number: DealNumber, line: Str) -> Text {
 
 pub fn game_of(shift: Shift, number: DealNumber, line: Str) -> Game {
   story_of(shift, number, line).replay() else panic("the rules refuse {line}")
+}
+
+// A game that's no deal's, whose tracks and arrivals are written as in notation.stet.
+pub fn laid_out(tracks: [Str], expected: Str, pace: Pace) -> Game {
+  Game(yard_of(tracks), bookings_of(expected), pace)
 }
