@@ -10,13 +10,13 @@ import ./keys
 import ./new_game { NewGame }
 import ./panel { AskButton, CallButton, Departures, HintButton, Score, Timetable }
 import ./remarks
-import ./searcher { InWorker, Searcher }
 import ./session
 import ./sound
+import ./way_searcher { InWorker, WaySearcher }
 
-const config = site.Config { wasm: ["site/src/planner"] }
+const config = site.Config { wasm: ["site/src/way_search"] }
 
-with Searcher = InWorker {}
+with WaySearcher = InWorker {}
 
 type Sheet = new_game | help
 

@@ -1,8 +1,8 @@
 import ./deal { Shift }
 
 // Returns where looking back ends, and the positions that it searched.
-fn look_back(latest: Size, has_way: fn(Int) -> Bool) -> (Int, List<Int>) {
-  var narrowed = Hindsight(latest), tried = List<Int>()
+fn narrow_down(latest: Size, has_way: fn(Int) -> Bool) -> (Int, List<Int>) {
+  var narrowed = Hindsight.before(latest), tried = List<Int>()
   while narrowed.next() is some(position) {
     tried.push(position)
     narrowed.note(has_way(position))
@@ -16,7 +16,7 @@ test "the last position that has a way is found in eight searches, however long 
   for shift in Shift.all {
     for latest in 0..=shift.batches * shift.pace.interval + shift.pace.closing {
       for last_good in -1..latest {
-        (found, tried) = look_back(latest, it => it <= last_good)
+        (found, tried) = narrow_down(latest, it => it <= last_good)
         expect found == last_good and tried.size <= 8
       }
     }
@@ -26,7 +26,7 @@ test "the last position that has a way is found in eight searches, however long 
 test "if the search misses some ways, it still ends just before a miss, or has tried the start" (
   ways: List<Bool>,
 ) {
-  (found, tried) = look_back(ways.size, it => ways[it])
+  (found, tried) = narrow_down(ways.size, it => ways[it])
   expect found == -1 or ways[found]
   expect found + 1 == ways.size or tried.has(found + 1) and not ways[found + 1]
 }

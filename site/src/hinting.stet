@@ -1,10 +1,10 @@
 // The hint for the game as it stands, and whether the player has it on show.
 import ./game { Action }
-import ./search
+import ./hint_search
 import ./session
 
 // This follows from the game, so it can never be left over from an earlier position.
-pub live available = search.find_hint(session.current)
+pub live available = hint_search.find_hint(session.current)
 
 var is_wanted = false
 pub live shown = if @is_wanted { @available } else { none }

@@ -5,15 +5,15 @@ import ./game { Game }
 import ./hand
 import ./hindsight { Hindsight }
 import ./hinting
-import ./planner
 import ./playback
 import ./playthrough { Playthrough }
 import ./remarks
 import ./saves
-import ./searcher { Searcher }
 import ./session
 import ./trail { Trail }
 import ./way { Way }
+import ./way_search
+import ./way_searcher { WaySearcher }
 
 // This is always about the game as it stands.
 pub var answer: Answer? = none
@@ -63,18 +63,20 @@ pub action look_back() {
   give(found)
 }
 
-// Unless the game is known to be stuck where it stands, that position is searched too.
+// `is_stuck` says that the game is over, or that a search from where it stands finished and found
+// no way. Otherwise that position is searched too.
 fn find_earlier_way(take story: Playthrough, is_stuck: Bool) -> Answer {
   claim if succeeds {
-    result.tells_of_time() == (Searcher.find_steps returned :timed_out)
+    result.tells_of_time() == (WaySearcher.find_steps returned :timed_out)
   }
 
   claim if succeeds and result is :none_earlier {
-    (is_stuck or Searcher.find_steps called)
-      and every Searcher.find_steps(_) returned reply { reply is :finished(_) }
+    (is_stuck or WaySearcher.find_steps called)
+      and every WaySearcher.find_steps(_) returned reply { reply is :finished(_) }
   }
 
-  var narrowed = Hindsight(story.actions.size + (if is_stuck { 0 } else { 1 }))
+  here = story.actions.size
+  var narrowed = if is_stuck { Hindsight.before(here) } else { Hindsight.including(here) }
   var latest: Way? = none, ran_out_of_time = false
   while narrowed.next() is some(position) {
     start = story.up_to(position).replay() else panic("it was played before")
@@ -88,7 +90,7 @@ fn find_earlier_way(take story: Playthrough, is_stuck: Bool) -> Answer {
   }
 
   winning = latest else return if ran_out_of_time { :out_of_time } else { :none_earlier }
-  steps_back = story.actions.size - narrowed.winnable
+  steps_back = here - narrowed.winnable
   if steps_back == 0 { :yes(winning) } else { :earlier(steps_back, winning, ran_out_of_time) }
 }
 
@@ -100,9 +102,9 @@ data CannotLook {}
 data OutOfTime {}
 
 fn find_way(take start: Game) -> Way? {
-  claim if succeeds { Searcher.find_steps returned :finished(_) }
+  claim if succeeds { WaySearcher.find_steps returned :finished(_) }
 
-  match await Searcher.find_steps(planner.puzzle_of(start)) {
+  match await WaySearcher.find_steps(way_search.puzzle_of(start)) {
     :finished(steps) => way.check(start, try steps)
     :timed_out => fail OutOfTime {}
     else => fail CannotLook {}

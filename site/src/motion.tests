@@ -1,9 +1,9 @@
 import random
+import ./brute_force { allowed_moves }
 import ./deal { DealNumber, Shift }
 import ./game { Pace }
-import ./brute_force { allowed_moves }
+import ./hint_search
 import ./notation { bookings_of, yard_of }
-import ./search
 
 fn is_at(spot: Spot, expected: Spot) -> Bool {
   (a, b) = (spot.point(), expected.point())
@@ -75,7 +75,7 @@ test "each scene of a real game starts with the cards as they stood, and ends wi
   var played = deal.deal(each(Shift.branch, Shift.main, Shift.rush), DealNumber(each(1..=4)))
   var rng = random.new(1)
   while played.ending() is none {
-    action: Action = if search.find_hint(played) is some(found) {
+    action: Action = if hint_search.find_hint(played) is some(found) {
       :transfer(found.moves[0])
     } else if played.objection_to_calling() is none {
       :call_early

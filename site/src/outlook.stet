@@ -25,18 +25,20 @@ pub fn gets_through(now: Game, later: Int) -> Bool {
   if gets_through_after(now, :call_early, later) { return true }
   for from in 0..track_count {
     invariant every move: Move {
-      if move.from < from { not is_way(now.position(), :transfer(move), later) }
+      if move.from < from { not leads_through(now.position(), :transfer(move), later) }
     }
 
     for to in 0..track_count {
       invariant every move: Move {
-        if move.from == from and move.to < to { not is_way(now.position(), :transfer(move), later) }
+        if move.from == from and move.to < to {
+          not leads_through(now.position(), :transfer(move), later)
+        }
       }
 
       for count in 1..=table_capacity {
         invariant every move: Move {
           if move.from == from and move.to == to and move.count < count {
-            not is_way(now.position(), :transfer(move), later)
+            not leads_through(now.position(), :transfer(move), later)
           }
         }
 
@@ -45,16 +47,17 @@ pub fn gets_through(now: Game, later: Int) -> Bool {
     }
   }
 
-  prove every action: Action { not is_way(now.position(), action, later) }
+  prove every action: Action { not leads_through(now.position(), action, later) }
   false
 }
 
-spec fn is_way(now: Position, action: Action, later: Int) -> Bool {
+// Whether this action is allowed, and begins some play that gets through.
+spec fn leads_through(now: Position, action: Action, later: Int) -> Bool {
   permits(now, action) and rulebook.gets_through(played(now, action), later)
 }
 
 fn gets_through_after(now: Game, action: Action, later: Int) -> Bool {
-  claim result == is_way(now.position(), action, later)
+  claim result == leads_through(now.position(), action, later)
 
   var next = copy now
   next.play(action) catch _ { return false }

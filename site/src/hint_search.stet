@@ -1,5 +1,5 @@
-// Looks for the shortest way to send out a train. It tries only the moves that some prospect of a
-// train can afford, which are few enough that it never has to give up.
+// Looks for a hint: the fewest moves that send out a train. It tries only the moves that some
+// prospect of a train can afford, which are few enough that it never has to give up.
 import ./game { Booking, Game, blocked_tracks }
 import ./hint { Hint, check, max_moves }
 import ./prospect { prospects }

@@ -1,9 +1,9 @@
-// Where the search for a way runs. It's a port so that a test can have it run out of time.
+// Runs way_search.stet in a worker. It's a port so that a test can have it run out of time.
 import worker
 import ./game { Action }
-import ./planner { Puzzle }
+import ./way_search { Puzzle }
 
-pub port Searcher {
+pub port WaySearcher {
   // The time includes the download, so it's a slow connection or a slow device that uses it up.
   // Looking back takes up to eight searches, and has thirty seconds.
   find_steps(start: Puzzle) within 3500ms -> finished(List<Action>?) | not_loaded
@@ -11,9 +11,9 @@ pub port Searcher {
 
 pub data InWorker {}
 
-pub InWorker is Searcher {
-  fn find_steps(self, start: Puzzle) -> Searcher.find_steps {
-    steps = await worker.run(() => planner.find_steps(start)) else return :not_loaded
+pub InWorker is WaySearcher {
+  fn find_steps(self, start: Puzzle) -> WaySearcher.find_steps {
+    steps = await worker.run(() => way_search.find_steps(start)) else return :not_loaded
     :finished(steps)
   }
 }

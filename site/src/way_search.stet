@@ -1,6 +1,6 @@
-// Looks for steps that clear the shed, knowing all the cards to come. It's a beam search: after
-// each step it keeps only the positions with the least work left, so it can miss a way. It plays by
-// its own quick copy of the rules, and way.check has the last word on what it finds.
+// Looks for a way: steps that clear the shed, knowing all the cards to come. It's a beam search.
+// After each step it keeps only the positions with the least work left, so it can miss a way. It
+// plays by its own quick copy of the rules, and way.check has the last word on what it finds.
 import ./card { Card }
 import ./game { Action, Booking, Game, Pace, batch_size }
 import ./sketch { Sketch }

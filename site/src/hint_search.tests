@@ -276,7 +276,8 @@ fn crowded_game(number: DealNumber, turns: game.Turns) -> Game {
   }
 }
 
-// Whether there's a hint of just this many moves, by the ticket's words and by trying every move.
+// Whether just this many moves can send out a train and leave a way through the arrivals. This
+// tries every move.
 fn has_hint_of(length: Int, now: Game, waiting: Int) -> Bool {
   allowed_moves(now.yard).any(move => {
     var next = copy now
