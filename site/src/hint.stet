@@ -39,6 +39,26 @@ pub spec fn sends_out(now: Position, moves: [Move], promised: Train) -> Bool {
     and rulebook.gets_through(after, rulebook.later_cards(now))
 }
 
+// A hint never needs more turns than there are before the next arrivals, or before closing.
+pub proof fn fits_the_turns_left(now: Position, moves: [Move], promised: Train) {
+  decreases moves.size
+  claim if sends_out(now, moves, promised) { moves.size <= now.turns_left }
+
+  if sends_out(now, moves, promised) and moves.size > 1 {
+    fits_the_turns_left(played(now, :transfer(moves[0])), moves[1..], promised)
+  }
+}
+
+// The older promise follows from the newer.
+pub proof fn says_more(now: Position, moves: [Move], promised: Train) {
+  decreases moves.size
+  claim if sends_out(now, moves, promised) { leads_to_train(now.tracks, moves) }
+
+  if sends_out(now, moves, promised) and moves.size > 1 {
+    says_more(played(now, :transfer(moves[0])), moves[1..], promised)
+  }
+}
+
 // Makes these moves a hint, if they send out a train before the next arrivals and leave a way
 // through those arrivals.
 pub fn check(start: Game, moves: [Move]) -> Hint? {
