@@ -1,22 +1,15 @@
 // What a hint promises. Only `check` can make one, so the search needs no trust.
-import ./card { Card }
 import ./game { Game }
 import ./outlook
 import ./rulebook { Position, acted, advanced, permits, played }
-import ./train { Train, is_ready, ready_on }
-import ./yard { Move, Track }
+import ./train { Train, ready_on }
+import ./yard { Move }
 
 pub const max_moves = 4
 
 // `train` is the one that leaves after the last of the moves.
 pub type Hint { pub readonly moves: List<Move>, pub readonly train: Train }
   where 1 <= moves.size <= max_moves
-
-// Whether each of these moves is allowed in its turn, and the last leaves a train ready.
-pub spec fn leads_to_train(tracks: [[Card]], moves: [Move]) -> Bool {
-  move = moves.first() else return tracks.any(cards => is_ready(cards))
-  yard.is_allowed(tracks, move) and leads_to_train(yard.shunted(tracks, move), moves[1..])
-}
 
 // Whether playing these moves, one action at a time, sends out this train. The game accepts each of
 // them, no card arrives and no train leaves until the last, and then this train goes first. After
@@ -49,26 +42,12 @@ pub proof fn fits_the_turns_left(now: Position, moves: [Move], promised: Train) 
   }
 }
 
-// The older promise follows from the newer.
-pub proof fn says_more(now: Position, moves: [Move], promised: Train) {
-  decreases moves.size
-  claim if sends_out(now, moves, promised) { leads_to_train(now.tracks, moves) }
-
-  if sends_out(now, moves, promised) and moves.size > 1 {
-    says_more(played(now, :transfer(moves[0])), moves[1..], promised)
-  }
-}
-
 // Makes these moves a hint, if they send out a train before the next arrivals and leave a way
 // through those arrivals.
 pub fn check(start: Game, moves: [Move]) -> Hint? {
   claim if result is some(found) {
-    found.moves == moves
-      and moves.size <= start.turns_left
-      and leads_to_train(start.yard.tracks, moves)
+    found.moves == moves and sends_out(start.position(), moves, found.train)
   }
-
-  claim if result is some(found) { sends_out(start.position(), moves, found.train) }
 
   // No hint that keeps its promise is turned down.
   claim every promised: Train {
@@ -81,10 +60,6 @@ pub fn check(start: Game, moves: [Move]) -> Hint? {
 
 // Plays the moves on a copy of the game, and returns the train that leaves after the last.
 fn rehearse(take trial: Game, moves: [Move]) -> Train? {
-  claim if result is not none {
-    moves.size <= old trial.turns_left and leads_to_train(old trial.yard.tracks, moves)
-  }
-
   claim if not moves.is_empty() {
     every promised: Train {
       (result == promised) == sends_out(old trial.position(), moves, promised)

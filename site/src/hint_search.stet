@@ -9,10 +9,6 @@ import ./yard { Move, Track, Yard, table_capacity, track_count }
 type Search { yard: Yard, moves: List<Move> = [], positions: Int = 0 }
 
 pub fn find_hint(start: Game) -> Hint? {
-  claim if result is some(found) {
-    found.moves.size <= start.turns_left and hint.leads_to_train(start.yard.tracks, found.moves)
-  }
-
   claim if result is some(found) { hint.sends_out(start.position(), found.moves, found.train) }
 
   var search = Search { yard: start.yard }
