@@ -11,6 +11,17 @@ test "the page opens on the first deal of the branch line" {
     == "Track 3, from the door: blue 4 facing out, red 1–4 locomotive facing out"
 }
 
+test "the example in README.md sends out its train" {
+  tab = open_game()
+  for (from, place, picked, to) in [(1, 2, "b2>", 2), (1, 1, "<r1", 5), (5, 1, "r2> r1>", 8)] {
+    tab.click(card(from, place))
+    expect drawn(tab, "#track-{from} .held") == picked
+    tab.click(track(to))
+  }
+
+  expect advice(tab) == "Away goes the red 1–2 train, for 60 points."
+}
+
 test "a run lands as its preview showed, and Undo takes it back" {
   tab = open_game()
   expect tab.is_disabled("Undo")

@@ -120,7 +120,7 @@ pub fn give(latest: Answer) {
   if latest is :yes(found) { keep(found) }
 }
 
-// Puts away what would be said ahead of an answer, or in front of a way's steps.
+// Puts away what would be said in place of an answer, or before a shown way's next step.
 fn make_room_for_answer() {
   remarks.dismiss_complaint()
   remarks.stop_pressing_call()
